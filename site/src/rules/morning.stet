@@ -1,0 +1,58 @@
+// The morning's clock, and the water that the town draws as it goes by.
+
+const first_hour = 6
+pub const length = 4 * 60 * 60
+
+// A time of the morning, in seconds since six o'clock.
+pub type Second = Int where 0 <= it <= length
+
+// A flow, in liters a minute.
+pub type Rate = Int where 1 <= it <= 1_000_000
+
+pub fn clock_text(time: Second) -> Text {
+  minutes = time / 60
+  "{first_hour + minutes / 60}:{(minutes % 60).zero_pad(2)}"
+}
+
+// A spell during which the town draws `extra` on top of its usual rate.
+pub data Rush { from: Second, until: Second, extra: Rate } where from < until
+
+pub data Demand { usual: Rate, rush: Rush? = none }
+
+// The liters a minute that are leaving the tower at `time`.
+pub fn Demand.rate_at(self, time: Second) -> Int {
+  if @rush is some(rush) and rush.from <= time < rush.until { return @usual + rush.extra }
+
+  @usual
+}
+
+// The whole liters that the town has drawn since six o'clock.
+pub fn Demand.drawn_by(self, time: Second) -> Int {
+  rush = @rush else return @usual * time / 60
+  rush_seconds = time.clamp(rush.from, rush.until) - rush.from
+  (@usual * time + rush.extra * rush_seconds) / 60
+}
+
+pub fn Demand.total(self) -> Int { @drawn_by(length) }
+
+// Every liter that the tower began with is either drawn or still there.
+pub type Water { pub readonly start: Int, pub readonly drawn: Int, pub readonly remaining: Int }
+  claim @drawn + @remaining == @start
+  claim @drawn >= 0 and @remaining >= 0
+
+// A tower begins with just enough for the morning.
+pub fn Demand.water_at(self, time: Second) -> Water {
+  claim result.start == @total() and result.drawn == @drawn_by(time)
+  claim if time == 0 { result.drawn == 0 }
+  claim if time == length { result.remaining == 0 }
+
+  (start, drawn) = (@total(), @drawn_by(time))
+  Water { start, drawn, remaining: start - drawn }
+}
+
+// Water never flows back into the tower, and some leaves it in every minute.
+pub proof fn water_only_leaves(demand: Demand, earlier: Second, later: Second) {
+  require earlier <= later
+  claim demand.drawn_by(earlier) <= demand.drawn_by(later)
+  claim if later - earlier >= 60 { demand.drawn_by(earlier) < demand.drawn_by(later) }
+}
