@@ -1,0 +1,80 @@
+// A tank is known by its gauge marks, which say how many liters lie below each of a few levels.
+// Between two marks it has the same cross-section all the way up. The towers that are generated and
+// those that are built from a sketch are both of this one kind, so they drain by the same rule.
+
+pub const height = 12_000
+
+// Millimeters above the tank's floor.
+pub type Level = Int where 0 <= it <= height
+
+// The limit is more than the thirstiest town can draw in a morning.
+pub type Liters = Int where 0 <= it <= 1_000_000_000
+
+pub data Mark { level: Level, liters: Liters }
+
+// The marks run from the brim down to the floor, and there's water between any two.
+pub type Tank { pub readonly marks: List<Mark> }
+  claim are_in_order(@marks)
+
+fn are_in_order(marks: [Mark]) -> Bool {
+  marks.size >= 2
+    and marks[0].level == height
+    and marks[marks.size - 1] == Mark { level: 0, liters: 0 }
+    and (every lower in 0..marks.size {
+      every upper in 0..lower {
+        marks[upper].level > marks[lower].level and marks[upper].liters > marks[lower].liters
+      }
+    })
+}
+
+pub fn Tank.new(take marks: List<Mark>) -> Tank {
+  require are_in_order(marks)
+  claim result.marks == marks
+
+  Tank { marks }
+}
+
+pub fn Tank.capacity(self) -> Int { @marks[0].liters }
+
+// The level at which `liters` of water stand, rounded down to a millimeter.
+pub fn Tank.level_of(self, liters: Int) -> Level {
+  require 0 <= liters <= @capacity()
+  claim every mark in @marks {
+    if liters >= mark.liters { result >= mark.level }
+  }
+
+  claim every mark in @marks {
+    if liters <= mark.liters { result <= mark.level }
+  }
+
+  band = @band_holding(liters)
+  band.bottom.level + (liters - band.bottom.liters) * band.thickness() / band.liters()
+}
+
+// The part of a tank between two marks that are next to each other.
+pub data Band { top: Mark, bottom: Mark }
+
+pub fn Band.thickness(self) -> Int { @top.level - @bottom.level }
+pub fn Band.liters(self) -> Int { @top.liters - @bottom.liters }
+
+// In square meters, since a liter that's spread over one of those is a millimeter deep.
+pub fn Band.area(self) -> F64 { F64(@liters()) / F64(@thickness()) }
+
+pub fn Tank.bands(self) -> List<Band> { List.filled_by(@marks.size - 1, i => @band(i)) }
+
+// The band that the water's surface is in, when it stands at `level`.
+pub fn Tank.band_at(self, level: Level) -> Band { @highest_band(bottom => bottom.level <= level) }
+
+fn Tank.band_holding(self, liters: Int) -> Band { @highest_band(bottom => bottom.liters <= liters) }
+
+fn Tank.highest_band(self, accepts: fn(Mark) -> Bool) -> Band {
+  @band(@marks[1..].find_where(accepts) else panic("the floor is below all of the water"))
+}
+
+fn Tank.band(self, index: Int) -> Band { Band { top: @marks[index], bottom: @marks[index + 1] } }
+
+// Less water never stands higher.
+pub proof fn level_follows_water(tank: Tank, less: Int, more: Int) {
+  require 0 <= less <= more <= tank.capacity()
+  claim tank.level_of(less) <= tank.level_of(more)
+}

@@ -1,0 +1,31 @@
+// A drum of 30 m² and 4 m, on a neck of 5 m² and 8 m.
+fn mushroom() -> Tank {
+  Tank([
+    Mark { level: 12_000, liters: 160_000 },
+    Mark { level: 8000, liters: 40_000 },
+    Mark { level: 0, liters: 0 },
+  ])
+}
+
+test "the same liters lower the level slowly in a bulge and quickly in a neck" {
+  levels = [160_000, 130_000, 40_000, 10_000, 0].map(liters => mushroom().level_of(liters))
+  expect levels == [12_000, 11_000, 8000, 2000, 0]
+}
+
+test "a band's area comes from its liters and its thickness" {
+  expect mushroom().bands().map(band => band.area()) == [30.0, 5.0]
+  expect [12_000, 8000, 7999, 0].map(level => mushroom().band_at(level).area())
+    == [30.0, 30.0, 5.0, 5.0]
+}
+
+test "the level is that of pouring the water in a millimeter at a time" (amount: u32) {
+  liters = Int(amount) % 160_001
+  var level = 0, poured = 0
+  while level < 12_000 {
+    poured += if level < 8000 { 5 } else { 30 }
+    if poured > liters { break }
+    level += 1
+  }
+
+  expect mushroom().level_of(liters) == level
+}
