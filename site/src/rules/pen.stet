@@ -1,0 +1,77 @@
+// Where a pen has been. A point doesn't say when the pen was there, so nothing that's made from
+// points can depend on that.
+
+pub const reach = 1_000_000
+
+// A point may be off the chart. If it were moved to the edge, a quick stroke that left the chart
+// would be bent more than a slow one.
+pub type Coordinate = Int where -reach <= it <= reach
+
+// A place on the chart, in seconds since six o'clock and millimeters above the floor.
+pub data Point { time: Coordinate, level: Coordinate }
+
+// The level at which the line between two points passes `time`, rounded down, if it does.
+pub fn crossing(from: Point, to: Point, time: Int) -> Int? {
+  if from.time > to.time { return level_between(to, from, time) }
+  level_between(from, to, time)
+}
+
+fn level_between(left: Point, right: Point, time: Int) -> Int? {
+  if left.time == right.time or not (left.time <= time <= right.time) { return none }
+  left.level + ((right.level - left.level) * (time - left.time)).floor_div(right.time - left.time)
+}
+
+pub spec fn lies_on_line(middle: Point, from: Point, to: Point) -> Bool {
+  min(from.time, to.time) < middle.time < max(from.time, to.time)
+    and (middle.level - from.level) * (to.time - from.time)
+      == (to.level - from.level) * (middle.time - from.time)
+}
+
+// A slow hand reports more points along a line than a quick one does, and they change nothing.
+pub proof fn extra_point_changes_nothing(from: Point, middle: Point, to: Point, time: Int) {
+  require lies_on_line(middle, from, to)
+  claim crossing(from, to, time)
+    == if crossing(middle, to, time) is some(level) {
+      some(level)
+    } else {
+      crossing(from, middle, time)
+    }
+
+  if from.time < to.time {
+    halves_agree(from, middle, to, time)
+  } else {
+    halves_agree(to, middle, from, time)
+  }
+}
+
+proof fn halves_agree(left: Point, middle: Point, right: Point, time: Int) {
+  require left.time < right.time and lies_on_line(middle, left, right)
+
+  spec whole = level_between(left, right, time)
+  claim if left.time <= time <= middle.time { level_between(left, middle, time) == whole }
+  claim if middle.time <= time <= right.time { level_between(middle, right, time) == whole }
+
+  (rise, run) = (right.level - left.level, right.time - left.time)
+  (first_rise, first_run) = (middle.level - left.level, middle.time - left.time)
+  (second_rise, second_run) = (right.level - middle.level, right.time - middle.time)
+  same_fraction(rise * (time - left.time), run, first_rise * (time - left.time), first_run, 0)
+  same_fraction(
+    rise * (time - left.time),
+    run,
+    second_rise * (time - middle.time),
+    second_run,
+    first_rise,
+  )
+}
+
+// If a / b is exactly `whole` more than c / d, that's still so once both are rounded down.
+proof fn same_fraction(a: Int, b: Int, c: Int, d: Int, whole: Int) {
+  require b > 0 and d > 0 and a * d == (c + whole * d) * b
+  claim a.floor_div(b) == c.floor_div(d) + whole
+
+  (first, second) = (a.floor_div(b), c.floor_div(d))
+  prove first * b <= a < (first + 1) * b
+  prove second * d <= c < (second + 1) * d
+  prove (second + whole) * b * d <= a * d < (second + whole + 1) * b * d
+  prove (second + whole) * b <= a < (second + whole + 1) * b
+}

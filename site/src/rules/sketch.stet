@@ -1,0 +1,77 @@
+// A sketch is what the student has drawn so far. Straight lines bridge whatever they've left out.
+import ./curve { Curve, Step, step_count, step_length, time_of }
+import ./pen { Point }
+import ./tank { Level }
+
+// The two ends are given, and can't be moved.
+pub type Sketch { levels: List<Level?> }
+  claim @levels.size == step_count + 1
+  claim @levels[0] == some(tank.height) and @levels[step_count] == some(0)
+
+pub fn Sketch.new() -> Sketch {
+  var levels = List<Level?>.filled(step_count + 1, none)
+  levels[0] = tank.height
+  levels[step_count] = 0
+  Sketch { levels }
+}
+
+pub fn Sketch.has(self, step: Step) -> Bool { @levels[step] is not none }
+
+pub fn Sketch.is_blank(self) -> Bool { self == Sketch() }
+
+pub fn Sketch.curve(self) -> Curve {
+  claim every step in 0..=step_count {
+    if @levels[step] is some(level) { result.levels[step] == level }
+  }
+
+  Curve { levels: List.filled_by(step_count + 1, step => @bridged_level(step)) }
+}
+
+fn Sketch.bridged_level(self, step: Step) -> Level {
+  if @levels[step] is some(level) { return level }
+  before = @levels[..step].find_last_where(it => it is not none) else panic("the start is given")
+  ahead = @levels[step..].find_where(it => it is not none) else panic("the end is given")
+  pen.crossing(@point(before), @point(step + ahead), time_of(step)) else panic("it's between them")
+}
+
+fn Sketch.point(self, step: Step) -> Point {
+  Point { time: time_of(step), level: @levels[step] else panic("this step has been drawn") }
+}
+
+// Sets one step's level, as near to `level` as the tank allows.
+pub fn Sketch.place(edit self, step: Int, level: Int) {
+  if 0 < step < step_count { @levels[step] = level.clamp(0, tank.height) }
+}
+
+// The path is where the pen went between touching down and lifting. If it stayed within a step of
+// where it began, that's a tap, which places one point.
+pub fn Sketch.add_stroke(edit self, path: [Point]) {
+  first = path.first() else return
+  if path.all(point => (point.time - first.time).abs() < step_length) {
+    @place(nearest_step(first.time), path[path.size - 1].level)
+    return
+  }
+
+  for i in 1..path.size { @add_line(path[i - 1], path[i]) }
+}
+
+// A tap near either end goes to the nearest step that can be moved.
+pub fn nearest_step(time: pen.Coordinate) -> Step {
+  (time + step_length / 2).floor_div(step_length).clamp(1, step_count - 1)
+}
+
+fn Sketch.add_line(edit self, from: Point, to: Point) {
+  for step in 1..step_count {
+    if pen.crossing(from, to, time_of(step)) is some(level) { @place(step, level) }
+  }
+}
+
+// Irons out a shaky hand, by moving each level toward its neighbors.
+pub fn Sketch.smooth(edit self) {
+  claim if (old self).curve().falls_throughout() { @curve().falls_throughout() }
+
+  levels = @curve().levels
+  for step in 1..step_count {
+    @place(step, (levels[step - 1] + 2 * levels[step] + levels[step + 1]) / 4)
+  }
+}
