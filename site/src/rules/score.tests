@@ -1,0 +1,31 @@
+import ./samples { diagonal, mushroom, rushed_barrel }
+
+expect [0, 54, 55, 69, 70, 84, 85, 100].map(points => stars_for(points)) == [0, 0, 1, 1, 2, 2, 3, 3]
+
+test "a straight line misses a rush" {
+  // The gap grows to 1 m at seven, swings to 2 m the other way at eight, and closes by ten. Each of
+  // nine quiet spans is out by a third of a meter, and each of the rush's three by a whole one.
+  // The points are the average of the two parts, rounded down.
+  score = compare(diagonal(), curve.traced_by(rushed_barrel()))
+  expect score == Score { points: 39, closeness: 45, steepness: 34, average_gap: 833 }
+}
+
+test "a wobble inside a span costs a little closeness and no steepness" {
+  score = compare(diagonal(except: [(1, 11_990), (2, 11_740), (3, 11_490)]), diagonal())
+  expect score == Score { points: 99, closeness: 99, steepness: 100, average_gap: 15 }
+}
+
+test "a curve that's far out scores nothing" {
+  expect compare(diagonal(), curve.traced_by(mushroom())).points == 0
+}
+
+test "the worst span is the one whose fall is furthest out" {
+  sketched = diagonal(except: [(8, 9900), (12, 9200)])
+  expect worst_span(sketched, diagonal())
+    == Span { from: 8, until: 12, sketched_fall: 700, real_fall: 1000 }
+}
+
+test "an impossible curve earns no stars" {
+  expect stars_earned(diagonal(except: [(1, 11_999)]), diagonal()) == 3
+  expect stars_earned(diagonal(except: [(1, 12_000)]), diagonal()) == 0
+}
