@@ -1,6 +1,6 @@
 import widgets/tabs
-import ./state/game
-import ./views/round_tabs { RoundTabs, brief }
+import ./views/brief { Brief }
+import ./views/round_tabs { RoundTabs }
 import ./views/towers { RealTower }
 
 view Page() {
@@ -10,7 +10,7 @@ view Page() {
       <RoundTabs/>
     </header>
     <tabs.Panel id="rounds" class="round">
-      <p class="brief">{brief(game.round)}</p>
+      <Brief/>
       <div class="stage">
         <RealTower/>
       </div>

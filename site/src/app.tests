@@ -1,8 +1,33 @@
-import test_tabs { css, open_tab }
+import test_tabs { BrowserTab, css, open_tab }
 
-test "a later round shows a tower with a shaft" with test_tabs {
+with test_tabs
+
+fn outline(tab: BrowserTab) -> Text? { tab.attribute(css(".real .wall"), "points") }
+
+test "a later round shows a tower with a shaft" {
   tab = open_tab("/")
   expect tab.count(css(".real .wall")) == 1 and tab.count(css(".real .shaft")) == 0
   tab.click("Hollow heart")
   expect tab.count(css(".real .shaft")) == 1
+}
+
+test "the address gives someone else the same tower" {
+  tab = open_tab("/?round=4&tower=12")
+  before = outline(tab)
+  tab.click("New tower")
+  expect outline(tab) != before and tab.address().starts_with("/?round=4&tower=")
+  expect outline(open_tab(tab.address(), browser: "friend")) == outline(tab)
+}
+
+test "a round keeps its tower while another is showing" {
+  tab = open_tab("/?round=4&tower=12")
+  tab.click("The funnel")
+  expect tab.address().starts_with("/?round=2&tower=")
+  tab.click("Oddball")
+  expect tab.address() == "/?round=4&tower=12"
+}
+
+test "an address that makes no sense opens the first round" {
+  tab = open_tab(each("/?round=9&tower=1000", "/?round=x&tower=-1", "/?round=&tower="))
+  expect tab.address().starts_with("/?round=1&tower=") and outline(tab) is not none
 }

@@ -1,15 +1,40 @@
-// Which round and tower are showing.
+// Which round and tower are showing. The address says the same, so that a link shares the tower.
+import router
 import ../rules/morning { Second }
 import ../rules/rounds { Round, TowerNumber }
 
-pub var round = Round.drums
-var numbers = Round.all.map(_ => random_number())
+pub var round = linked_round()
+
+// Each round keeps its tower while another one is showing.
+var numbers = Round.all.map(round => first_number(round))
 
 pub live number = @numbers[Int(@round)]
 pub live real = @round.tower(@number)
 
 pub var time: Second = 0
 
-fn random_number() -> TowerNumber { 1 + Random.below(rounds.last_tower_number) }
+fn linked_round() -> Round {
+  linked = router.query("round")?.to_int()
+  Round.all.first_where(round => round.number() == linked) else :drums
+}
+
+fn linked_number() -> TowerNumber? { TowerNumber.of(try router.query("tower")?.to_int()) }
+
+fn first_number(round: Round) -> TowerNumber {
+  if round == linked_round() and linked_number() is some(number) { return number }
+  1 + Random.below(rounds.last_tower_number)
+}
+
+task keep_address {
+  restart on @round, @number
+
+  router.replace("?round={@round.number()}&tower={@number}")
+}
 
 pub fn go_to(next: Round) { @round = next }
+
+// Moving on by at least one place means that the same number never comes twice running.
+pub fn new_tower() {
+  skipped = Random.below(rounds.last_tower_number - 1)
+  @numbers[Int(@round)] = 1 + (@number + skipped) % rounds.last_tower_number
+}
