@@ -10,6 +10,7 @@
   --real: #1b86d1;
   --yours: #ee7516;
   --impossible: #c2184b;
+  --label-size: 14px;
   --font-heading: "Iowan Old Style", "Palatino Linotype", Palatino, Georgia, serif;
 }
 

@@ -1,5 +1,7 @@
 import widgets/tabs
 import ./views/brief { Brief }
+import ./views/chart { Chart }
+import ./views/controls { Controls }
 import ./views/round_tabs { RoundTabs }
 import ./views/towers { RealTower }
 
@@ -13,7 +15,9 @@ view Page() {
       <Brief/>
       <div class="stage">
         <RealTower/>
+        <Chart/>
       </div>
+      <Controls/>
     </tabs.Panel>
   </main>
 }

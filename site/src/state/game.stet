@@ -2,6 +2,7 @@
 import router
 import ../rules/morning { Second }
 import ../rules/rounds { Round, TowerNumber }
+import ./pad
 
 pub var round = linked_round()
 
@@ -31,10 +32,14 @@ task keep_address {
   router.replace("?round={@round.number()}&tower={@number}")
 }
 
-pub fn go_to(next: Round) { @round = next }
+pub fn go_to(next: Round) {
+  pad.finish_stroke()
+  @round = next
+}
 
 // Moving on by at least one place means that the same number never comes twice running.
 pub fn new_tower() {
+  pad.start_afresh()
   skipped = Random.below(rounds.last_tower_number - 1)
   @numbers[Int(@round)] = 1 + (@number + skipped) % rounds.last_tower_number
 }

@@ -1,0 +1,52 @@
+// What a person does on the chart, and how to read it back. The chart's measures are written out
+// again here, so that a slip in the page's own scale shows up.
+import test_tabs { BrowserTab, css, open_tab }
+
+// A barrel of 280,800 liters, whose town draws 780 a minute, and three times that from seven to
+// eight. So on the hours its level is 12, 10, 4, 2 and 0 meters.
+pub fn open_barrel() -> BrowserTab {
+  tab = open_tab("/?round=5&tower=1")
+  tab.set_frame_rate(10)
+  tab
+}
+
+pub fn chart() -> Text { css(".chart") }
+
+pub fn x_at(hour: F64) -> F64 { 44.0 + (hour - 6.0) * 144.0 }
+pub fn y_at(meters: F64) -> F64 { 440.0 - meters * 32.0 }
+
+pub fn aim(tab: BrowserTab, hour: F64, meters: F64) {
+  tab.point_at(chart(), x_at(hour), y_at(meters))
+}
+
+// Each corner is an hour and a level in meters. With only one, this is a tap.
+pub fn draw(tab: BrowserTab, corners: [(F64, F64)], pause: Duration = 0s) {
+  for i, (hour, meters) in corners {
+    aim(tab, hour, meters)
+    if i == 0 { tab.pointer_down() }
+    test_tabs.wait(pause)
+  }
+
+  tab.pointer_up()
+}
+
+pub fn number_in(tab: BrowserTab, selector: Str, attribute: Str) -> F64 {
+  tab.attribute(css(selector), attribute)?.to_float() else panic("{attribute} isn't a number")
+}
+
+pub fn points_of(tab: BrowserTab, selector: Str) -> List<(F64, F64)> {
+  text = tab.attribute(css(selector), "points") else panic("it has no points")
+  text.split(' ').list().map(pair => {
+    (x, y) = pair.cut(',')
+    (x.to_float() else panic("x isn't a number"), y?.to_float() else panic("y isn't a number"))
+  })
+}
+
+// The levels of a line on the chart at 7:00, 8:00 and 9:00, to a tenth of a meter.
+pub fn hourly_levels(tab: BrowserTab, selector: Str = ".sketched") -> List<F64> {
+  points = points_of(tab, selector)
+  [7.0, 8.0, 9.0].filter_map(hour => {
+    (_, y) = try points.first_where(((x, _)) => x == x_at(hour))
+    ((440.0 - y) / 32.0).round_to(1)
+  })
+}

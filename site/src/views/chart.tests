@@ -1,0 +1,105 @@
+import test_tabs { css, open_tab }
+import ../steps { aim, chart, draw, hourly_levels, number_in, open_barrel, points_of, x_at, y_at }
+
+with test_tabs
+
+test "a stroke replaces the invitation with a curve that follows the pen" {
+  tab = open_barrel()
+  expect tab.is_visible("Start here, and draw the fall")
+  draw(tab, [(6.0, 12.0), (8.0, 4.0), (10.0, 0.0)])
+  expect hourly_levels(tab) == [8.0, 4.0, 2.0]
+  expect not tab.is_visible("Start here, and draw the fall")
+}
+
+test "taps are joined by straight lines" {
+  tab = open_barrel()
+  draw(tab, [(9.0, 1.0)])
+  draw(tab, [(7.0, 11.0)])
+  expect hourly_levels(tab) == [11.0, 6.0, 1.0] and tab.count(css(".dot")) == 2
+}
+
+test "the rush is drawn at its hours, three times as tall as the usual demand" {
+  tab = open_barrel()
+  expect tab.texts(css(".rate, .rush-rate"))
+    == ["The town draws 780 L/min", "Rush ×3", "2,340 L/min"]
+  expect number_in(tab, ".rush", "x") == x_at(7.0) and number_in(tab, ".rush", "width") == 144.0
+  expect number_in(tab, ".rush", "height") == 3.0 * number_in(tab, ".usual", "height")
+  tab.click("Two drums")
+  expect tab.count(css(".rush")) == 0
+}
+
+test "a rise is marked over just its own hours, until it's drawn over" {
+  tab = open_barrel()
+  draw(tab, [(7.0, 6.0)])
+  draw(tab, [(8.0, 8.0)])
+  marked = points_of(tab, ".impossible polyline").map(((x, _)) => x)
+  expect marked.first() == x_at(7.0) and marked.last() == x_at(8.0)
+  expect number_in(tab, ".impossible rect", "x") == x_at(7.0)
+  expect number_in(tab, ".impossible rect", "width") == 144.0
+  draw(tab, [(8.0, 4.0)])
+  expect tab.count(css(".impossible")) == 0
+}
+
+test "each stroke, Smooth and Clear can be undone and redone" {
+  tab = open_barrel()
+  expect ["Undo", "Redo", "Smooth", "Clear"].all(label => tab.is_disabled(label))
+  draw(tab, [(6.5, 11.0), (7.0, 11.0), (7.1, 5.0)])
+  drawn = hourly_levels(tab)
+  tab.click("Smooth")
+  smoothed = hourly_levels(tab)
+  expect smoothed[0] < drawn[0]
+  tab.click("Clear")
+  expect tab.count(css(".sketched")) == 0
+  tab.click("Undo")
+  tab.click("Undo")
+  expect hourly_levels(tab) == drawn
+  tab.click("Redo")
+  expect hourly_levels(tab) == smoothed
+}
+
+test "a round keeps its sketch, and a new tower starts with none" {
+  tab = open_barrel()
+  draw(tab, [(8.0, 4.0)])
+  tab.click("Oddball")
+  expect tab.count(css(".sketched")) == 0 and tab.is_disabled("Undo")
+  tab.click("Breakfast rush")
+  expect hourly_levels(tab) == [8.0, 4.0, 2.0]
+  tab.click("New tower")
+  expect tab.count(css(".sketched")) == 0 and tab.is_disabled("Undo")
+}
+
+test "a stroke can leave the chart, and moving after it ends draws nothing" {
+  tab = open_barrel()
+  draw(tab, [(6.0, 12.0), (11.0, -8.0)])
+  aim(tab, 7.0, 1.0)
+  aim(tab, 9.5, 11.0)
+  expect hourly_levels(tab) == [8.0, 4.0, 0.0]
+}
+
+test "a second finger doesn't disturb a stroke, and a canceled touch leaves no mark" {
+  tab = open_barrel()
+  tab.finger_down(chart(), x_at(6.0), y_at(12.0))
+  tab.finger_down(chart(), x_at(9.0), y_at(11.0), finger: 2)
+  tab.finger_move(chart(), x_at(7.0), y_at(1.0), finger: 2)
+  tab.finger_up(finger: 2)
+  tab.finger_move(chart(), x_at(8.5), y_at(2.0))
+  tab.finger_up()
+  expect hourly_levels(tab) == [8.0, 4.0, 1.3]
+
+  tab.finger_down(chart(), x_at(6.5), y_at(1.0))
+  tab.finger_move(chart(), x_at(9.5), y_at(11.0))
+  tab.cancel_touch()
+  expect hourly_levels(tab) == [8.0, 4.0, 1.3]
+}
+
+test "a stroke stays in its own round if the round changes under it" {
+  tab = open_barrel()
+  aim(tab, 8.0, 4.0)
+  tab.pointer_down()
+  tab.press_in("Breakfast rush", "right")
+  aim(tab, 9.0, 9.0)
+  tab.pointer_up()
+  expect tab.count(css(".sketched")) == 0
+  tab.click("Breakfast rush")
+  expect hourly_levels(tab) == [8.0, 4.0, 2.0]
+}

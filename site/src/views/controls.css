@@ -1,0 +1,1 @@
+.controls, .group { display: flex; flex-wrap: wrap; align-items: center; gap: 6px }
