@@ -19,8 +19,4 @@
 
 main { max-width: 1280px; margin: auto; padding: 12px 20px }
 
-.stage {
-  display: grid;
-  grid-template-columns: 1fr 2fr 1fr;
-  background: linear-gradient(#b9c8ee, #ffe0c2);
-}
+.sightline { stroke: var(--liquid); stroke-width: 1.5; stroke-dasharray: 4 4 }

@@ -1,9 +1,8 @@
 import widgets/tabs
 import ./views/brief { Brief }
-import ./views/chart { Chart }
 import ./views/controls { Controls }
 import ./views/round_tabs { RoundTabs }
-import ./views/towers { RealTower }
+import ./views/stage { Stage }
 
 view Page() {
   <main>
@@ -13,10 +12,7 @@ view Page() {
     </header>
     <tabs.Panel id="rounds" class="round">
       <Brief/>
-      <div class="stage">
-        <RealTower/>
-        <Chart/>
-      </div>
+      <Stage/>
       <Controls/>
     </tabs.Panel>
   </main>

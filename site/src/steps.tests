@@ -50,3 +50,8 @@ pub fn hourly_levels(tab: BrowserTab, selector: Str = ".sketched") -> List<F64> 
     ((440.0 - y) / 32.0).round_to(1)
   })
 }
+
+pub fn race_to_the_end(tab: BrowserTab) {
+  tab.click("Race!")
+  tab.click("Skip")
+}

@@ -1,8 +1,8 @@
 // Which round and tower are showing. The address says the same, so that a link shares the tower.
 import router
-import ../rules/morning { Second }
 import ../rules/rounds { Round, TowerNumber }
 import ./pad
+import ./race
 
 pub var round = linked_round()
 
@@ -11,8 +11,6 @@ var numbers = Round.all.map(round => first_number(round))
 
 pub live number = @numbers[Int(@round)]
 pub live real = @round.tower(@number)
-
-pub var time: Second = 0
 
 fn linked_round() -> Round {
   linked = router.query("round")?.to_int()
@@ -33,13 +31,16 @@ task keep_address {
 }
 
 pub fn go_to(next: Round) {
+  if next == @round { return }
   pad.finish_stroke()
   @round = next
+  race.settle()
 }
 
 // Moving on by at least one place means that the same number never comes twice running.
 pub fn new_tower() {
   pad.start_afresh()
+  race.start_afresh()
   skipped = Random.below(rounds.last_tower_number - 1)
   @numbers[Int(@round)] = 1 + (@number + skipped) % rounds.last_tower_number
 }

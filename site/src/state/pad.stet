@@ -4,6 +4,7 @@ import ../rules/pen { Point }
 import ../rules/rounds { Round }
 import ../rules/sketch { Sketch }
 import ./game
+import ./race
 
 data Sheet { sketch: Sketch = Sketch(), history: undo.History<Sketch> = undo.History<Sketch>.new() }
 
@@ -17,8 +18,11 @@ live page = Int(game.round)
 
 pub live drawing = with_stroke(@sheets[@page].sketch, @stroke)
 pub live sketched = @drawing.curve()
-pub live can_undo = @sheets[@page].history.can_undo()
-pub live can_redo = @sheets[@page].history.can_redo()
+
+// A curve can't be changed while it's racing.
+pub live is_open = race.phase != :racing
+pub live can_undo = @is_open and @sheets[@page].history.can_undo()
+pub live can_redo = @is_open and @sheets[@page].history.can_redo()
 
 fn with_stroke(take sketch: Sketch, added: Stroke?) -> Sketch {
   if added is some(it) { sketch.add_stroke(it.path) }
@@ -26,7 +30,7 @@ fn with_stroke(take sketch: Sketch, added: Stroke?) -> Sketch {
 }
 
 pub fn touch_down(pointer: Int, point: Point) {
-  if @stroke is none { @stroke = Stroke { pointer, path: [point] } }
+  if @is_open and @stroke is none { @stroke = Stroke { pointer, path: [point] } }
 }
 
 pub fn move(pointer: Int, point: Point) {
@@ -56,6 +60,7 @@ task lift_on_leaving {
 }
 
 fn change(make_change: fn(edit Sketch)) {
+  if not @is_open { return }
   edit sheet = @sheets[@page]
   sheet.history.change(edit sheet.sketch, make_change)
 }
@@ -72,12 +77,14 @@ pub fn clear() {
 
 pub fn undo_change() {
   finish_stroke()
+  if not @can_undo { return }
   edit sheet = @sheets[@page]
   sheet.history.undo(edit sheet.sketch)
 }
 
 pub fn redo_change() {
   finish_stroke()
+  if not @can_redo { return }
   edit sheet = @sheets[@page]
   sheet.history.redo(edit sheet.sketch)
 }

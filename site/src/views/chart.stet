@@ -1,7 +1,10 @@
 // The chart that the student draws on.
 import ../rules/pen { Point }
 import ../state/game
+import ../rules/morning
 import ../state/pad
+import ../state/race
+import ./trace { Runners, Trace }
 import ./graph_paper { DemandStrip, GraphPaper }
 import ./ink { Ink }
 import ./scale { brim_y, chart_width, picture_height, plot_left }
@@ -28,8 +31,16 @@ pub view Chart() {
     <text class="heading" x={plot_left} y="32">"Water level through the morning"</text>
     <GraphPaper/>
     <DemandStrip demand={game.real.demand}/>
-    if pad.drawing.is_blank() { <Invitation/> }
+    if race.phase != :sketching {
+      until = if race.phase == :racing { race.time } else { morning.length }
+      <Trace real={game.real} sketched={pad.sketched} until={until}/>
+    } else if pad.drawing.is_blank() {
+      <Invitation/>
+    }
     <Ink drawing={pad.drawing}/>
+    if race.phase != :sketching {
+      <Runners real={game.real} sketched={pad.sketched} time={race.time}/>
+    }
   </svg>
 }
 

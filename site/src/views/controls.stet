@@ -1,9 +1,10 @@
 // The buttons under the chart.
 import icons { Icon }
 import ../state/pad
+import ../state/race
 
 pub view Controls() {
-  live is_blank = pad.drawing.is_blank()
+  live can_change = pad.is_open and not pad.drawing.is_blank()
 
   <div class="controls">
     <div class="group">
@@ -23,12 +24,29 @@ pub view Controls() {
       >
         <Icon name={icons.redo_2}/>
       </button>
-      <button disabled={@is_blank} on.click={pad.smooth()}>
+      <button disabled={not @can_change} on.click={pad.smooth()}>
         <Icon name={icons.spline}/>"Smooth"
       </button>
-      <button disabled={@is_blank} on.click={pad.clear()}>
+      <button disabled={not @can_change} on.click={pad.clear()}>
         <Icon name={icons.eraser}/>"Clear"
       </button>
     </div>
+    <div class="group"><RaceButton/></div>
   </div>
+}
+
+// This stays one button through all the phases, so that it keeps the focus.
+view RaceButton() {
+  <button
+    class="race"
+    class.primary={race.phase == :sketching}
+    disabled={pad.drawing.is_blank()}
+    on.click={if race.phase == :racing { race.settle() } else { race.start() }}
+  >
+    match race.phase {
+      :sketching => { <Icon name={icons.play}/>"Race!" }
+      :racing => { <Icon name={icons.skip_forward}/>"Skip" }
+      :reviewing => { <Icon name={icons.rotate_ccw}/>"Replay" }
+    }
+  </button>
 }

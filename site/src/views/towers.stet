@@ -1,14 +1,20 @@
 // The pictures on either side of the chart.
 import ../state/game
-import ./scale { picture_height }
+import ../state/race
+import ./scale { picture_height, y_of }
 import ./tank_picture { TankPicture }
 import ./town { Town }
 
 const half_width = 160.0
 
 pub view RealTower() {
+  live level = game.real.level_at(race.time)
+
   <Scene class="real" label="The real tower">
-    <TankPicture shown={game.real} level={game.real.level_at(game.time)} name="real"/>
+    if race.phase != :sketching {
+      <path class="sightline" d="M 0 {y_of(@level)} H {half_width}"/>
+    }
+    <TankPicture shown={game.real} level={@level} name="real"/>
   </Scene>
 }
 
@@ -22,8 +28,8 @@ view Scene(label: Str, children: view(), ...svg) {
     aria-label={label}
   >
     <Town
-      drawn={@demand.drawn_by(game.time)}
-      is_rushing={@demand.rate_at(game.time) > @demand.usual}
+      drawn={@demand.drawn_by(race.time)}
+      is_rushing={@demand.rate_at(race.time) > @demand.usual}
     />
     children()
   </svg>

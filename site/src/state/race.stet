@@ -1,0 +1,65 @@
+// The race, in which the morning plays out against the student's curve.
+import ../rules/curve { Curve }
+import ../rules/morning { Second }
+import ../rules/rounds { Round }
+import ./game
+import ./pad
+
+// The clock waits for the student's tower to be built, and then a morning takes ten seconds.
+const building_time = 1s
+const seconds_per_ms = 1.44
+
+pub type Phase = sketching | racing | reviewing
+
+// The curve that was first raced on each round's tower, before the answer had been seen.
+var entries: List<Curve?> = Round.all.map(_ => none)
+
+pub var time: Second = 0
+
+pub live entry = @entries[Int(game.round)]
+
+pub live phase: Phase = if play.running {
+  :racing
+} else if @entry is none {
+  :sketching
+} else {
+  :reviewing
+}
+
+pub fn start() {
+  pad.finish_stroke()
+  if @phase == :racing or pad.drawing.is_blank() { return }
+  if @entry is none { @entries[Int(game.round)] = pad.sketched }
+  play()
+}
+
+action play() {
+  skip if running
+
+  @time = 0
+  await sleep(building_time)
+  var last_frame = await Window.next_frame()
+  while @time < morning.length {
+    now = await Window.next_frame()
+
+    // A hidden tab gets no frames, so a long gap counts as a short one.
+    passed = (min(now - last_frame, 100.0) * seconds_per_ms).round().to_int_clamped(0)
+    @time = min(@time + passed, morning.length)
+    last_frame = now
+  }
+}
+
+// Ends any race, and shows the end of the morning if this tower has been raced.
+pub fn settle() {
+  play.stop()
+  @time = if @entry is none { 0 } else { morning.length }
+}
+
+pub fn wind_to(minute: Int) {
+  if @phase == :reviewing { @time = (minute * 60).clamp(0, morning.length) }
+}
+
+pub fn start_afresh() {
+  @entries[Int(game.round)] = none
+  settle()
+}

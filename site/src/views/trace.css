@@ -1,0 +1,4 @@
+.gap { fill: var(--ink); opacity: 0.1 }
+.traced { fill: none; stroke: var(--real); stroke-width: 4; stroke-linejoin: round }
+.now { stroke: var(--ink); stroke-width: 1; opacity: 0.5 }
+.runner { fill: var(--liquid); stroke: white; stroke-width: 2.5 }
