@@ -43,6 +43,11 @@ pub fn Tower.wall_radius(self, band: Band, level: Level) -> F64 {
   ((band.area() + circle_area(@shaft.radius_at(level))) / pi).sqrt()
 }
 
+pub fn Tower.widest_radius(self) -> F64 {
+  radii = @tank.bands().map(band => @wall_radius(band, band.top.level))
+  radii.max() else panic("a tank has bands")
+}
+
 // The water's surface as it looks from above, in meters and square meters.
 pub data Surface { outer_radius: F64, inner_radius: F64, area: F64 }
 

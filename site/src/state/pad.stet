@@ -18,6 +18,7 @@ live page = Int(game.round)
 
 pub live drawing = with_stroke(@sheets[@page].sketch, @stroke)
 pub live sketched = @drawing.curve()
+pub live built = @sketched.tower_like(game.real)
 
 // A curve can't be changed while it's racing.
 pub live is_open = race.phase != :racing

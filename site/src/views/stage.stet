@@ -3,12 +3,15 @@ import ../rules/morning
 import ../state/race
 import ./chart { Chart }
 import ./ledger { Ledger }
-import ./towers { RealTower }
+import ./towers { RealTower, YourTower }
 
 pub view Stage() {
   <div class="stage" style.--morning="{race.time * 100 / morning.length}%">
-    <div class="sky real-tower"><RealTower/></div>
-    <div class="paper"><Chart/></div>
-    <div class="liters"><Ledger/></div>
+    <RealTower/>
+    <div class="desk">
+      <Chart/>
+      <Ledger/>
+    </div>
+    <YourTower/>
   </div>
 }

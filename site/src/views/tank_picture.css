@@ -1,4 +1,5 @@
-.glass { fill: rgb(255 255 255 / 0.6) }
+.glass { fill: color-mix(in srgb, var(--liquid) 16%, white) }
+.outline { fill: none; stroke: var(--real); stroke-width: 2.5; stroke-dasharray: 6 5 }
 .water { fill: var(--liquid) }
 .surface { fill: color-mix(in srgb, var(--liquid) 50%, white) }
 .shade { fill: rgb(16 40 80 / 0.09) }

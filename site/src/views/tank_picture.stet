@@ -55,6 +55,11 @@ pub view TankPicture(shown: Tower, level: Level, name: Literal) {
   </g>
 }
 
+// Just the wall, to lay over another tower.
+pub view Outline(shown: Tower) {
+  <polygon class="outline" points={stripe(wall_of(shown), -1.0, 1.0)}/>
+}
+
 view ShaftPicture(shaft: Shaft) {
   live wall: List<(F64, F64)> = [
     (shaft.brim_radius * pixels_per_meter, brim_y),
