@@ -17,6 +17,4 @@
 .real { --liquid: var(--real) }
 .yours { --liquid: var(--yours) }
 
-main { max-width: 1280px; margin: auto; padding: 12px 20px }
-
 .sightline { stroke: var(--liquid); stroke-width: 1.5; stroke-dasharray: 4 4 }

@@ -1,4 +1,7 @@
 import widgets/tabs
+import ./state/race
+import ./views/coach { Coach }
+import ./views/score_card { ScoreCard }
 import ./views/brief { Brief }
 import ./views/controls { Controls }
 import ./views/round_tabs { RoundTabs }
@@ -13,7 +16,11 @@ view Page() {
     <tabs.Panel id="rounds" class="round">
       <Brief/>
       <Stage/>
-      <Controls/>
+      <div class="below">
+        if race.phase == :reviewing and race.entry is some(entry) { <ScoreCard entry={entry}/> }
+        <Coach/>
+        <Controls/>
+      </div>
     </tabs.Panel>
   </main>
 }

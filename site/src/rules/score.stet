@@ -13,6 +13,7 @@ const span_count = step_count / span_steps
 
 // If the spans' falls are out by this many millimeters in all, that earns nothing for steepness.
 const worst_miss = 9000
+const notable_miss = 200
 
 pub data Score { points: Percent, closeness: Percent, steepness: Percent, average_gap: Int }
 
@@ -49,9 +50,9 @@ fn spans(sketched: Curve, real: Curve) -> List<Span> {
   })
 }
 
-// The twenty minutes in which the sketch's steepness is furthest out.
-pub fn worst_span(sketched: Curve, real: Curve) -> Span {
-  spans(sketched, real).max_by(span => span.miss()) else panic("a morning has spans")
+// The twenty minutes in which the sketch's steepness is furthest out, if that's worth a mention.
+pub fn worst_span(sketched: Curve, real: Curve) -> Span? {
+  spans(sketched, real).filter(span => span.miss() >= notable_miss).max_by(span => span.miss())
 }
 
 pub table stars_for(points: Percent) -> Stars {

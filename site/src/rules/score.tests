@@ -23,6 +23,7 @@ test "the worst span is the one whose fall is furthest out" {
   sketched = diagonal(except: [(8, 9900), (12, 9200)])
   expect worst_span(sketched, diagonal())
     == Span { from: 8, until: 12, sketched_fall: 700, real_fall: 1000 }
+  expect worst_span(diagonal(except: [(8, 9801)]), diagonal()) is none
 }
 
 test "an impossible curve earns no stars" {

@@ -1,5 +1,6 @@
 // Which round and tower are showing. The address says the same, so that a link shares the tower.
 import router
+import ../rules/curve
 import ../rules/rounds { Round, TowerNumber }
 import ./pad
 import ./race
@@ -11,6 +12,7 @@ var numbers = Round.all.map(round => first_number(round))
 
 pub live number = @numbers[Int(@round)]
 pub live real = @round.tower(@number)
+pub live answer = curve.traced_by(@real)
 
 fn linked_round() -> Round {
   linked = router.query("round")?.to_int()

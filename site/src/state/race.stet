@@ -2,6 +2,7 @@
 import ../rules/curve { Curve }
 import ../rules/morning { Second }
 import ../rules/rounds { Round }
+import ../rules/score { Span }
 import ./game
 import ./pad
 
@@ -24,6 +25,15 @@ pub live phase: Phase = if play.running {
   :sketching
 } else {
   :reviewing
+}
+
+// The part of the sketch that has the most to teach, once the answer can be seen.
+pub live lesson: Span? = if @phase == :reviewing
+    and pad.built is not none
+    and not pad.drawing.is_blank() {
+  score.worst_span(pad.sketched, game.answer)
+} else {
+  none
 }
 
 pub fn start() {

@@ -4,7 +4,7 @@ import ../state/game
 import ../rules/morning
 import ../state/pad
 import ../state/race
-import ./trace { Runners, Trace }
+import ./trace { Runners, Spotlight, Trace }
 import ./graph_paper { DemandStrip, GraphPaper }
 import ./ink { Ink }
 import ./scale { brim_y, chart_width, picture_height, plot_left }
@@ -37,6 +37,7 @@ pub view Chart() {
     } else if pad.drawing.is_blank() {
       <Invitation/>
     }
+    if race.lesson is some(span) { <Spotlight span={span}/> }
     <Ink drawing={pad.drawing}/>
     if race.phase != :sketching {
       <Runners real={game.real} sketched={pad.sketched} time={race.time}/>

@@ -1,5 +1,6 @@
 // The buttons under the chart.
 import icons { Icon }
+import ../state/game
 import ../state/pad
 import ../state/race
 
@@ -31,8 +32,21 @@ pub view Controls() {
         <Icon name={icons.eraser}/>"Clear"
       </button>
     </div>
-    <div class="group"><RaceButton/></div>
+    <div class="group">
+      <RaceButton/>
+      if race.phase == :reviewing and game.round.next() is some(next) {
+        <button class="primary" on.click={game.go_to(next)}>
+          "Next round"<Icon name={icons.arrow_right}/>
+        </button>
+      }
+    </div>
   </div>
+}
+
+// The second half of a double click mustn't skip the race that the first half began.
+fn press_race_button(event: PointerEvent) {
+  if event.click_count > 1 { return }
+  if race.phase == :racing { race.settle() } else { race.start() }
 }
 
 // This stays one button through all the phases, so that it keeps the focus.
@@ -41,7 +55,7 @@ view RaceButton() {
     class="race"
     class.primary={race.phase == :sketching}
     disabled={pad.drawing.is_blank()}
-    on.click={if race.phase == :racing { race.settle() } else { race.start() }}
+    on.click={press_race_button(event)}
   >
     match race.phase {
       :sketching => { <Icon name={icons.play}/>"Race!" }

@@ -1,7 +1,8 @@
 // The real level on the chart, and the two runners that show where each curve has got to.
 import ../rules/morning { Second }
 import ../rules/tower { Tower }
-import ../rules/curve { Curve }
+import ../rules/curve { Curve, time_of }
+import ../rules/score { Span }
 import ./scale { brim_y, chart_width, floor_y, points_text, x_of, y_of }
 
 // The level at each whole minute.
@@ -21,6 +22,17 @@ pub view Trace(real: Tower, sketched: Curve, until: Second) {
 
   <polygon class="gap" points={points_text(@gap)}/>
   <polyline class="traced" points={points_text(@real_points[..@count])}/>
+}
+
+// Frames the twenty minutes that the coach is talking about.
+pub view Spotlight(span: Span) {
+  live left = x_of(time_of(span.from))
+  live width = x_of(time_of(span.until)) - @left
+
+  <g class="spotlight">
+    <rect x={@left} y={brim_y} width={@width} height={floor_y - brim_y}/>
+    <text x={@left + @width / 2.0} y={brim_y - 5.0}>"▼"</text>
+  </g>
 }
 
 // Each runner has a line out to its own tower.

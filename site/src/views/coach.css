@@ -1,0 +1,4 @@
+.coach { flex: 1 1 18em; margin: 0; line-height: 1.35 }
+b { display: block; font-size: 1.05em }
+span { color: var(--muted-foreground) }
+.warns b { color: light-dark(var(--impossible), #ff8fb1) }

@@ -1,0 +1,94 @@
+import test_tabs { BrowserTab, css, open_tab, wait }
+import ../steps { draw, number_in, open_barrel, race_to_the_end, x_at }
+
+with test_tabs
+
+fn remark(tab: BrowserTab) -> Text { tab.texts(css(".coach")).join("") }
+
+test "the coach names the hours of an impossible stretch, and says why" {
+  (corners, expected) = each(
+    ([(7.0, 6.0), (8.0, 8.0)], "Impossible from 7:00 to 8:00. The level can't rise"),
+    ([(7.0, 6.0), (7.5, 6.0)], "Impossible from 7:00 to 7:30. The level can't stand still"),
+    ([(8.0, 4.0), (9.0, 0.0)], "Impossible from 9:00 to 10:00. The water has to last"),
+    ([(7.0, 12.0), (9.0, 0.0)], "Impossible from 6:00 to 7:00, and in 1 more place. The level"),
+  )
+
+  tab = open_barrel()
+  draw(tab, corners)
+  expect remark(tab).starts_with(expected)
+}
+
+test "the true curve gets full marks, whether it's drawn in a flash or slowly" {
+  tab = open_barrel()
+  match each("flash", "slowly") {
+    "flash" => draw(tab, [(6.0, 12.0), (7.0, 10.0), (8.0, 4.0), (10.0, 0.0)])
+    else => {
+      corners = [
+        (6.0, 12.0), (6.5, 11.0), (7.0, 10.0), (7.5, 7.0), (8.0, 4.0), (9.0, 2.0), (10.0, 0.0),
+      ]
+      draw(tab, corners, pause: 20s)
+    }
+  }
+
+  race_to_the_end(tab)
+  expect tab.texts(css(".points")) == ["100"] and tab.name_of(css(".score .stars")) == "3 stars"
+  expect remark(tab).starts_with("You read that tower") and tab.count(css(".spotlight")) == 0
+}
+
+test "a curve that misses the rush is scored, and shown where it went wrong" {
+  // This is the straight line that score.tests works out, against the same barrel.
+  tab = open_barrel()
+  draw(tab, [(8.0, 6.0)])
+  tab.click("Race!")
+  wait(5s)
+  expect tab.count(css(".points")) == 0
+  tab.click("Skip")
+  expect tab.texts(css(".points, .score small")) == ["39", "Closeness 45 · Steepness 34"]
+  expect tab.name_of(css(".score .stars")) == "0 stars"
+  expect remark(tab)
+    .starts_with("The level fell 2.00 m, and yours fell 1.00 m, from 7:00 to 7:20. The rush was")
+  expect number_in(tab, ".spotlight rect", "x") == x_at(7.0)
+}
+
+test "a curve that's too steep is told that the tank is wider" {
+  tab = open_barrel()
+  draw(tab, [(7.0, 10.0), (8.0, 4.0), (9.0, 2.0), (9.0 + 1.0 / 3.0, 0.5)])
+  race_to_the_end(tab)
+  expect remark(tab).starts_with(
+    "The level fell 0.67 m, and yours fell 1.50 m, from 9:00 to 9:20. The tank is wider"
+  )
+}
+
+test "redrawing after the race is practice, and a replay doesn't change the score" {
+  tab = open_barrel()
+  draw(tab, [(8.0, 6.0)])
+  race_to_the_end(tab)
+  draw(tab, [(7.0, 10.0), (8.0, 4.0)])
+  tab.click("Replay")
+  tab.click("Skip")
+  expect tab.texts(css(".points, .practice")) == ["39", "Practice: 100"]
+}
+
+test "an impossible curve can race, but earns no stars" {
+  // It stays flat for two steps, which is an average gap of only 10 mm.
+  tab = open_barrel()
+  draw(tab, [(7.0, 10.0), (8.0, 4.0), (9.75, 0.5), (10.0, 0.5)])
+  race_to_the_end(tab)
+  expect tab.texts(css(".points, .score small")) == ["100", "No tower, so no stars"]
+  expect tab.name_of(css(".score .stars")) == "0 stars"
+}
+
+test "a double click starts the race and doesn't skip it" {
+  tab = open_barrel()
+  draw(tab, [(8.0, 6.0)])
+  tab.double_click("Race!")
+  expect tab.is_visible("Skip")
+}
+
+test "after a race comes the next round" {
+  tab = open_barrel()
+  draw(tab, [(8.0, 6.0)])
+  race_to_the_end(tab)
+  tab.click("Next round")
+  expect tab.address().starts_with("/?round=6&") and tab.count(css(".points")) == 0
+}
