@@ -1,4 +1,5 @@
 import test_tabs { BrowserTab, css, open_tab }
+import ./steps { round_tab }
 
 with test_tabs
 
@@ -7,7 +8,7 @@ fn outline(tab: BrowserTab) -> Text? { tab.attribute(css(".real .wall"), "points
 test "a later round shows a tower with a shaft" {
   tab = open_tab("/")
   expect tab.count(css(".real .wall")) == 1 and tab.count(css(".real .shaft")) == 0
-  tab.click("Hollow heart")
+  tab.click(round_tab("Hollow heart"))
   expect tab.count(css(".real .shaft")) == 1
 }
 
@@ -21,9 +22,9 @@ test "the address gives someone else the same tower" {
 
 test "a round keeps its tower while another is showing" {
   tab = open_tab("/?round=4&tower=12")
-  tab.click("The funnel")
+  tab.click(round_tab("The funnel"))
   expect tab.address().starts_with("/?round=2&tower=")
-  tab.click("Oddball")
+  tab.click(round_tab("Oddball"))
   expect tab.address() == "/?round=4&tower=12"
 }
 

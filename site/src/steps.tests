@@ -10,6 +10,8 @@ pub fn open_barrel() -> BrowserTab {
   tab
 }
 
+pub fn round_tab(title: Str) -> Text { css("[role=tab]", showing: title) }
+
 pub fn chart() -> Text { css(".chart") }
 
 pub fn x_at(hour: F64) -> F64 { 44.0 + (hour - 6.0) * 144.0 }

@@ -35,12 +35,14 @@ task keep_address {
 pub fn go_to(next: Round) {
   if next == @round { return }
   pad.finish_stroke()
+  race.finish()
   @round = next
-  race.settle()
+  race.reset_clock()
 }
 
 // Moving on by at least one place means that the same number never comes twice running.
 pub fn new_tower() {
+  race.finish()
   pad.start_afresh()
   race.start_afresh()
   skipped = Random.below(rounds.last_tower_number - 1)

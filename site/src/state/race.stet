@@ -1,6 +1,8 @@
 // The race, in which the morning plays out against the student's curve.
+import storage
 import ../rules/curve { Curve }
 import ../rules/morning { Second }
+import ../rules/progress { Progress }
 import ../rules/rounds { Round }
 import ../rules/score { Span }
 import ./game
@@ -14,6 +16,9 @@ pub type Phase = sketching | racing | reviewing
 
 // The curve that was first raced on each round's tower, before the answer had been seen.
 var entries: List<Curve?> = Round.all.map(_ => none)
+
+live slot = storage.slot("progress", Progress {})
+pub live bests = @slot.value
 
 pub var time: Second = 0
 
@@ -57,11 +62,28 @@ action play() {
     @time = min(@time + passed, morning.length)
     last_frame = now
   }
+
+  record_entry()
 }
 
-// Ends any race, and shows the end of the morning if this tower has been raced.
-pub fn settle() {
+// This waits for the race to end, or the round's stars would give the result away.
+fn record_entry() {
+  raced = @entry else return
+  if not raced.falls_throughout() { return }
+  (round, points) = (game.round, score.compare(raced, game.answer).points)
+  @slot.change(it => it.record(round, points))
+}
+
+// A race that's cut short still counts.
+pub fn finish() {
+  if not play.running { return }
   play.stop()
+  @time = morning.length
+  record_entry()
+}
+
+// Sets the clock for a tower that has just come into view.
+pub fn reset_clock() {
   @time = if @entry is none { 0 } else { morning.length }
 }
 
@@ -71,5 +93,5 @@ pub fn wind_to(minute: Int) {
 
 pub fn start_afresh() {
   @entries[Int(game.round)] = none
-  settle()
+  reset_clock()
 }

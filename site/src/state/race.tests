@@ -1,5 +1,7 @@
 import test_tabs { BrowserTab, becomes_true, css, wait }
-import ../steps { draw, hourly_levels, number_in, open_barrel, race_to_the_end, x_at, y_at }
+import ../steps {
+  draw, hourly_levels, number_in, open_barrel, race_to_the_end, round_tab, x_at, y_at,
+}
 
 with test_tabs
 
@@ -66,7 +68,7 @@ test "leaving a race stops it, and doesn't give away the next tower" {
   draw(tab, [(8.0, 4.0)])
   tab.click("Race!")
   wait(3s)
-  tab.click(each("New tower", "Oddball"))
+  tab.click(each("New tower", round_tab("Oddball")))
   wait(3s)
   expect ledger(tab)[..2] == ["6:00", "0 L"] and tab.count(css(".traced")) == 0
 }

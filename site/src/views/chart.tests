@@ -1,5 +1,7 @@
 import test_tabs { css, open_tab }
-import ../steps { aim, chart, draw, hourly_levels, number_in, open_barrel, points_of, x_at, y_at }
+import ../steps {
+  aim, chart, draw, hourly_levels, number_in, open_barrel, points_of, round_tab, x_at, y_at,
+}
 
 with test_tabs
 
@@ -24,7 +26,7 @@ test "the rush is drawn at its hours, three times as tall as the usual demand" {
     == ["The town draws 780 L/min", "Rush ×3", "2,340 L/min"]
   expect number_in(tab, ".rush", "x") == x_at(7.0) and number_in(tab, ".rush", "width") == 144.0
   expect number_in(tab, ".rush", "height") == 3.0 * number_in(tab, ".usual", "height")
-  tab.click("Two drums")
+  tab.click(round_tab("Two drums"))
   expect tab.count(css(".rush")) == 0
 }
 
@@ -60,9 +62,9 @@ test "each stroke, Smooth and Clear can be undone and redone" {
 test "a round keeps its sketch, and a new tower starts with none" {
   tab = open_barrel()
   draw(tab, [(8.0, 4.0)])
-  tab.click("Oddball")
+  tab.click(round_tab("Oddball"))
   expect tab.count(css(".sketched")) == 0 and tab.is_disabled("Undo")
-  tab.click("Breakfast rush")
+  tab.click(round_tab("Breakfast rush"))
   expect hourly_levels(tab) == [8.0, 4.0, 2.0]
   tab.click("New tower")
   expect tab.count(css(".sketched")) == 0 and tab.is_disabled("Undo")
@@ -96,10 +98,10 @@ test "a stroke stays in its own round if the round changes under it" {
   tab = open_barrel()
   aim(tab, 8.0, 4.0)
   tab.pointer_down()
-  tab.press_in("Breakfast rush", "right")
+  tab.press_in(round_tab("Breakfast rush"), "right")
   aim(tab, 9.0, 9.0)
   tab.pointer_up()
   expect tab.count(css(".sketched")) == 0
-  tab.click("Breakfast rush")
+  tab.click(round_tab("Breakfast rush"))
   expect hourly_levels(tab) == [8.0, 4.0, 2.0]
 }

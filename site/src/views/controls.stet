@@ -46,7 +46,7 @@ pub view Controls() {
 // The second half of a double click mustn't skip the race that the first half began.
 fn press_race_button(event: PointerEvent) {
   if event.click_count > 1 { return }
-  if race.phase == :racing { race.settle() } else { race.start() }
+  if race.phase == :racing { race.finish() } else { race.start() }
 }
 
 // This stays one button through all the phases, so that it keeps the focus.

@@ -1,7 +1,10 @@
-// The row of rounds.
+// The row of rounds, with the stars that have been earned in each.
 import widgets/tabs
 import ../rules/rounds { Round }
+import ../rules/score
 import ../state/game
+import ../state/race
+import ./score_card { StarRow }
 
 pub view RoundTabs() {
   <tabs.Tabs
@@ -12,6 +15,11 @@ pub view RoundTabs() {
     selected={game.round}
     on.select={game.go_to(value)}
   >
-    view label(round) { <span class="title">{round.title}</span> }
+    view label(round) {
+      <span class="round-label">
+        <span class="round-title">{round.title}</span>
+        <StarRow count={score.stars_for(race.bests.best_in(round) else 0)}/>
+      </span>
+    }
   </tabs.Tabs>
 }
