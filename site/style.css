@@ -18,3 +18,4 @@
 .yours { --liquid: var(--yours) }
 
 .sightline { stroke: var(--liquid); stroke-width: 1.5; stroke-dasharray: 4 4 }
+.probe { stroke: var(--ink); stroke-width: 1; stroke-dasharray: 2 3 }

@@ -66,6 +66,11 @@ fn change(make_change: fn(edit Sketch)) {
   sheet.history.change(edit sheet.sketch, make_change)
 }
 
+pub fn place(step: Int, level: Int) {
+  finish_stroke()
+  change(sketch => sketch.place(step, level))
+}
+
 pub fn smooth() {
   finish_stroke()
   change(sketch => sketch.smooth())

@@ -21,3 +21,8 @@
 }
 
 @keyframes pulse { to { r: 20px; opacity: 0.15 } }
+
+.chart:focus { outline: none }
+.chart:focus-visible { outline: 3px solid var(--yours); outline-offset: -3px }
+.tip { fill: none; stroke: var(--ink); stroke-width: 1.5 }
+.tip-text { fill: var(--ink); font-size: var(--label-size); text-anchor: end }

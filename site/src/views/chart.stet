@@ -4,6 +4,8 @@ import ../state/game
 import ../rules/morning
 import ../state/pad
 import ../state/race
+import ../state/tip
+import ./words { meters_text }
 import ./trace { Runners, Spotlight, Trace }
 import ./graph_paper { DemandStrip, GraphPaper }
 import ./ink { Ink }
@@ -14,14 +16,40 @@ fn point_of(event: PointerEvent) -> Point {
   scale.point_at(event.x * chart_width / event.width, event.y * picture_height / event.height)
 }
 
+// The arrows move by twenty minutes or a quarter of a meter, and by less with Shift.
+fn press_key(event: KeyEvent) {
+  if event.ctrl or event.alt or event.meta { return }
+  (steps, millimeters) = if event.shift { (1, 50) } else { (4, 250) }
+  match event.key {
+    "ArrowLeft" => tip.move_along(-steps)
+    "ArrowRight" => tip.move_along(steps)
+    "ArrowUp" => tip.raise(millimeters)
+    "ArrowDown" => tip.raise(-millimeters)
+    else => return
+  }
+
+  event.prevent_default()
+}
+
+fn tip_text(point: Point) -> Text {
+  "{meters_text(point.level)} at {morning.clock_text(point.time.clamp(0, morning.length))}"
+}
+
 pub view Chart() {
   <svg
     class="chart"
     viewBox="0 0 {chart_width} {picture_height}"
     role="application"
-    aria-label="Your sketch of the level against time"
+    aria-label="Your sketch of the level against time. The arrow keys move the pen."
+    tabindex="0"
+    on.keydown={press_key(event)}
+    on.blur={tip.put_away()}
+    on.pointerleave={tip.put_away()}
     on.pointerdown={if event.button == 0 { pad.touch_down(event.id, point_of(event)) }}
-    on.pointermove={pad.move(event.id, point_of(event))}
+    on.pointermove={
+      pad.move(event.id, point_of(event))
+      tip.point_at(point_of(event))
+    }
     on.pointerup={pad.lift(event.id)}
     on.pointercancel={pad.cancel(event.id)}
   >
@@ -42,7 +70,21 @@ pub view Chart() {
     if race.phase != :sketching {
       <Runners real={game.real} sketched={pad.sketched} time={race.time}/>
     }
+    if tip.point is some(point) { <Tip point={point}/> }
   </svg>
+  <span class="sr-only" aria-live="polite">
+    if tip.keyed_step is not none and tip.point is some(point) { {tip_text(point)} }
+  </span>
+}
+
+// A line runs from the pen to the same level of the real tower.
+view Tip(point: Point) {
+  live x = scale.x_of(point.time).clamp(plot_left, scale.plot_right)
+  live y = scale.y_of(point.level)
+
+  <path class="probe" d="M {@x} {@y} H 0"/>
+  <circle class="tip" cx={@x} cy={@y} r="8"/>
+  <text class="tip-text" x={scale.plot_right} y="32">{tip_text(point)}</text>
 }
 
 view Invitation() {

@@ -7,7 +7,7 @@ import ./scale { brim_y, floor_y, pixels_per_meter, points_text, y_of }
 const bevel = 120
 
 // A circle, seen from a little above, is this much flatter than it's wide.
-const tilt = 0.09
+pub const tilt = 0.09
 
 // The wall's distance from the axis, and its y, from the brim down to the floor.
 fn wall_of(shown: Tower) -> List<(F64, F64)> {

@@ -15,6 +15,7 @@
 .sign text { fill: var(--ink); font: 20px var(--font-heading); text-anchor: middle }
 .sign .large { fill: var(--yours); font-size: 50px; font-weight: 700 }
 .too-wide { fill: var(--ink); font-size: 17px; font-weight: 700; text-anchor: end }
+.hoop { fill: rgb(255 255 255 / 0.45); stroke: var(--ink); stroke-width: 1.5 }
 
 @media (prefers-reduced-motion: no-preference) {
   .rising { animation: rise 0.9s ease-out }

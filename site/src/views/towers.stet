@@ -4,6 +4,7 @@ import ../rules/tower { Tower }
 import ../state/game
 import ../state/pad
 import ../state/race
+import ../state/tip
 import ./gauge { Gauge, IdleGauge }
 import ./scale { brim_y, floor_y, picture_height, pixels_per_meter, y_of }
 import ./tank_picture { Outline, TankPicture }
@@ -18,8 +19,13 @@ pub view RealTower() {
     <Scene label="The real tower" is_flowing={true}>
       if race.phase != :sketching { <Sightline level={@level} edge={half_width}/> }
       <TankPicture shown={game.real} level={@level} name="real"/>
+      if tip.point is some(point) { <Probe level={point.level}/> }
     </Scene>
-    <Gauge title="The real tower" shown={game.real} level={@level}/>
+    if tip.point is some(point) {
+      <Gauge title="At your pen's height" shown={game.real} level={point.level}/>
+    } else {
+      <Gauge title="The real tower" shown={game.real} level={@level}/>
+    }
   </div>
 }
 
@@ -61,6 +67,14 @@ view BuiltTower(built: Tower) {
 
 view Sightline(level: Level, edge: F64) {
   <path class="sightline" d="M 0 {y_of(level)} H {edge}"/>
+}
+
+// A hoop round the real tank, at the height of the pen.
+view Probe(level: Level) {
+  live radius = game.real.surface_at(level).outer_radius * pixels_per_meter
+
+  <path class="probe" d="M {@radius} {y_of(level)} H {half_width}"/>
+  <ellipse class="hoop" cy={y_of(level)} rx={@radius} ry={@radius * tank_picture.tilt}/>
 }
 
 // Scaffolding with a sign on it, where no tank stands.
