@@ -1,14 +1,16 @@
 import widgets/tabs
+import widgets/toasts
+import ./state/commands
 import ./state/race
-import ./views/coach { Coach }
-import ./views/score_card { ScoreCard }
 import ./views/brief { Brief }
+import ./views/coach { Coach }
 import ./views/controls { Controls }
 import ./views/round_tabs { RoundTabs }
+import ./views/score_card { ScoreCard }
 import ./views/stage { Stage }
 
 view Page() {
-  <main>
+  <main on.keydown={commands.press(event)}>
     <header>
       <h1>"Draw the Falling Level"</h1>
       <RoundTabs/>
@@ -22,5 +24,6 @@ view Page() {
         <Controls/>
       </div>
     </tabs.Panel>
+    <toasts.ToastList/>
   </main>
 }

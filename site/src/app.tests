@@ -1,5 +1,5 @@
 import test_tabs { BrowserTab, css, open_tab }
-import ./steps { round_tab }
+import ./steps { draw, hourly_levels, open_barrel, round_tab }
 
 with test_tabs
 
@@ -31,4 +31,30 @@ test "a round keeps its tower while another is showing" {
 test "an address that makes no sense opens the first round" {
   tab = open_tab(each("/?round=9&tower=1000", "/?round=x&tower=-1", "/?round=&tower="))
   expect tab.address().starts_with("/?round=1&tower=") and outline(tab) is not none
+}
+
+test "the link can be copied" {
+  tab = open_tab("/?round=4&tower=12")
+  tab.click("Copy link")
+  link = tab.copied() else ""
+  expect link.starts_with("http") and link.ends_with("/?round=4&tower=12")
+}
+
+test "the help opens and closes" {
+  tab = open_tab("/")
+  tab.click("Help")
+  expect tab.has_text(css("dialog"), "Stars come at 50, 65 and 80 points.")
+  tab.press("escape")
+  expect tab.count(css("dialog")) == 0
+}
+
+test "the keys undo and redo, but not during a race" {
+  tab = open_barrel()
+  draw(tab, [(8.0, 4.0)])
+  tab.press("ctrl+z")
+  expect tab.count(css(".sketched")) == 0
+  tab.press("ctrl+shift+z")
+  tab.click("Race!")
+  tab.press("ctrl+z")
+  expect hourly_levels(tab) == [8.0, 4.0, 2.0]
 }

@@ -55,11 +55,12 @@ pub fn worst_span(sketched: Curve, real: Curve) -> Span? {
   spans(sketched, real).filter(span => span.miss() >= notable_miss).max_by(span => span.miss())
 }
 
-pub table stars_for(points: Percent) -> Stars {
-  85..=100 => 3
-  70..=84  => 2
-  55..=69  => 1
-  else     => 0
+pub const one_star = 50
+pub const two_stars = 65
+pub const three_stars = 80
+
+pub fn stars_for(points: Percent) -> Stars {
+  [one_star, two_stars, three_stars].count(needed => points >= needed)
 }
 
 // A curve that no tower could follow earns no stars, however close it is.

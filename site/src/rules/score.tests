@@ -1,6 +1,6 @@
 import ./samples { diagonal, mushroom, rushed_barrel }
 
-expect [0, 54, 55, 69, 70, 84, 85, 100].map(points => stars_for(points)) == [0, 0, 1, 1, 2, 2, 3, 3]
+expect [0, 49, 50, 64, 65, 79, 80, 100].map(points => stars_for(points)) == [0, 0, 1, 1, 2, 2, 3, 3]
 
 test "a straight line misses a rush" {
   // The gap grows to 1 m at seven, swings to 2 m the other way at eight, and closes by ten. Each of

@@ -1,7 +1,10 @@
-// What the round asks of the student, and the way to another tower.
+// What the round asks of the student, and the tools that go with its tower.
+import browser
 import icons { Icon }
+import widgets/toasts
 import ../rules/rounds { Round }
 import ../state/game
+import ./help { Help }
 
 table advice(round: Round) -> Str {
   :drums   => "One drum is wide and one is narrow. The town drinks at a steady rate. Where does the level hurry?"
@@ -15,12 +18,29 @@ table advice(round: Round) -> Str {
 }
 
 pub view Brief() {
+  var shows_help = false
+
   <div class="brief">
     <p>{advice(game.round)}</p>
     <div class="tools">
       <button class="ghost small" on.click={game.new_tower()}>
         <Icon name={icons.dices}/>"New tower"
       </button>
+      <button class="ghost small" on.click={await copy_link()}>
+        <Icon name={icons.link}/>"Copy link"
+      </button>
+      <button class="ghost small" on.click={@shows_help = true}>
+        <Icon name={icons.circle_question_mark}/>"Help"
+      </button>
     </div>
   </div>
+  if @shows_help { <Help on.close={@shows_help = false}/> }
+}
+
+fn copy_link() {
+  if await Clipboard.write(browser.window.location.href) {
+    toasts.show("Copied. Anyone who opens the link gets this same tower.", kind: :success)
+  } else {
+    toasts.show("This browser wouldn't copy it. The page's address is the link.", kind: :warning)
+  }
 }

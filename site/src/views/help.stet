@@ -1,0 +1,36 @@
+// The rules of the game.
+import widgets/dialog
+import widgets/shortcuts
+import ../rules/score
+import ../state/commands
+
+pub view Help(on.close) {
+  <dialog.Dialog class="help" aria-labelledby="help-title" on.close={on.close()}>
+    <h2 id="help-title" tabindex="-1" autofocus>"How it works"</h2>
+    <p>
+      "The round tank is full at 6:00, and the town drinks it dry at 10:00. The same liters make a "
+      "thin layer in a bulge and a thick one in a neck, so the level creeps through one and races "
+      "through the other. Draw how it falls, and then race it."
+    </p>
+    <h3>"Your tower"</h3>
+    <p>
+      "Any curve that falls all the way is right for some tower, with the same liters and the same "
+      "town. The race builds that tower, and lays the real one's dashed outline over it. No tower "
+      "can make its level rise or stand still, so such a stretch is hatched in red."
+    </p>
+    <h3>"The score"</h3>
+    <p>
+      "Half is for closeness, which is how near you stay to the real level. Half is for steepness, "
+      "which is whether you fall as far as it does in each twenty minutes. How fast you draw doesn't "
+      "matter. Stars come at {score.one_star}, {score.two_stars} and {score.three_stars} points. "
+      "Your first race on a tower is the one that counts, so take a new tower to try for more."
+    </p>
+    <h3>"Keys"</h3>
+    <p>
+      "On the chart, ← and → move the pen along your curve, and ↑ and ↓ bend the curve there. Hold "
+      "Shift for small moves."
+    </p>
+    <shortcuts.Sheet commands={commands.all}/>
+    <footer><button class="primary" on.click={on.close()}>"Close"</button></footer>
+  </dialog.Dialog>
+}
