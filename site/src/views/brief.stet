@@ -4,6 +4,8 @@ import icons { Icon }
 import widgets/toasts
 import ../rules/rounds { Round }
 import ../state/game
+import ../state/race
+import ./figures { Figures }
 import ./help { Help }
 
 table advice(round: Round) -> Str {
@@ -19,10 +21,16 @@ table advice(round: Round) -> Str {
 
 pub view Brief() {
   var shows_help = false
+  var shows_figures = false
 
   <div class="brief">
     <p>{advice(game.round)}</p>
     <div class="tools">
+      if race.phase == :reviewing {
+        <button class="ghost small" on.click={@shows_figures = true}>
+          <Icon name={icons.sheet}/>"Numbers"
+        </button>
+      }
       <button class="ghost small" on.click={game.new_tower()}>
         <Icon name={icons.dices}/>"New tower"
       </button>
@@ -34,6 +42,7 @@ pub view Brief() {
       </button>
     </div>
   </div>
+  if @shows_figures { <Figures on.close={@shows_figures = false}/> }
   if @shows_help { <Help on.close={@shows_help = false}/> }
 }
 

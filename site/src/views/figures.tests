@@ -1,0 +1,18 @@
+import test_tabs { css }
+import ../steps { draw, open_barrel, race_to_the_end }
+
+test "the numbers are offered only after the race, and give every twenty minutes" with test_tabs {
+  tab = open_barrel()
+  draw(tab, [(8.0, 6.0)])
+  expect not tab.is_visible("Numbers")
+  race_to_the_end(tab)
+  tab.click("Numbers")
+  rows = tab.texts(css("tbody tr"))
+  expect rows.size == 13
+  expect [rows[0], rows[4], rows[12]] == [
+    "6:00 0 280,800 12.00 m 12.00 m",
+    "7:20 93,600 187,200 8.00 m 8.00 m",
+    "10:00 280,800 0 0.00 m 0.00 m",
+  ]
+  expect rows[6] == "8:00 187,200 93,600 4.00 m 6.00 m"
+}
