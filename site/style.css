@@ -14,6 +14,9 @@
   --font-heading: "Iowan Old Style", "Palatino Linotype", Palatino, Georgia, serif;
 }
 
+/* A scroll bar that came and went would move the chart under the pen. */
+html { scrollbar-gutter: stable }
+
 .real { --liquid: var(--real) }
 .yours { --liquid: var(--yours) }
 

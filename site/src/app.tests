@@ -1,5 +1,5 @@
 import test_tabs { BrowserTab, css, open_tab }
-import ./steps { draw, hourly_levels, open_barrel, round_tab }
+import ./steps { draw, hourly_levels, open_barrel, race_to_the_end, round_tab }
 
 with test_tabs
 
@@ -57,4 +57,31 @@ test "the keys undo and redo, but not during a race" {
   tab.click("Race!")
   tab.press("ctrl+z")
   expect hourly_levels(tab) == [8.0, 4.0, 2.0]
+}
+
+test "a phone shows all of the page's width, with the race button in reach" {
+  tab = open_barrel()
+  tab.resize(360, 740)
+  button = tab.bounding_box("Race!")
+  expect button.y + button.height <= 740.0
+  draw(tab, [(8.0, 4.0)])
+  race_to_the_end(tab)
+  expect hourly_levels(tab) == [8.0, 4.0, 2.0]
+  expect not tab.overflows_horizontally(css("html"))
+}
+
+test "the last round offers another tower" {
+  tab = open_tab("/?round=8&tower=3")
+  draw(tab, [(8.0, 4.0)])
+  race_to_the_end(tab)
+  tab.click("Play again")
+  expect tab.address().starts_with("/?round=8&") and tab.address() != "/?round=8&tower=3"
+  expect tab.is_disabled("Race!")
+}
+
+test "random clicks and keys break nothing" {
+  set_time_limit(120s)
+  tab = open_barrel()
+  draw(tab, [(8.0, 4.0)])
+  tab.run_random_steps(60)
 }

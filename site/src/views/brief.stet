@@ -9,13 +9,13 @@ import ./figures { Figures }
 import ./help { Help }
 
 table advice(round: Round) -> Str {
-  :drums   => "One drum is wide and one is narrow. The town drinks at a steady rate. Where does the level hurry?"
+  :drums   => "Water leaves this round tower at a steady rate. How will its level fall?"
   :funnel  => "This wall slopes, so the level never falls at the same speed twice."
   :waist   => "Twice as wide holds four times the water. Mind the middle."
   :oddball => "Necks and bulges by turns. Read the tank from the brim down."
-  :rush    => "A plain barrel at last, but the town has woken up. Watch the demand under the chart."
+  :rush    => "A plain barrel at last, but at breakfast the town draws three times as much."
   :busy    => "Which part of the tank will the water have reached when breakfast begins?"
-  :hollow  => "It looks like a barrel, but a dry shaft runs up the middle. Only the ring around it holds water."
+  :hollow  => "A dry shaft runs up the middle, and only the ring around it holds water."
   :finale  => "Bulges, a hollow shaft and a breakfast rush, all at once."
 }
 
@@ -26,11 +26,13 @@ pub view Brief() {
   <div class="brief">
     <p>{advice(game.round)}</p>
     <div class="tools">
-      if race.phase == :reviewing {
-        <button class="ghost small" on.click={@shows_figures = true}>
-          <Icon name={icons.sheet}/>"Numbers"
-        </button>
-      }
+      <button
+        class="ghost small"
+        disabled={race.phase != :reviewing}
+        on.click={@shows_figures = true}
+      >
+        <Icon name={icons.sheet}/>"Numbers"
+      </button>
       <button class="ghost small" on.click={game.new_tower()}>
         <Icon name={icons.dices}/>"New tower"
       </button>

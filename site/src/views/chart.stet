@@ -56,7 +56,7 @@ pub view Chart() {
     <pattern id="hatching" width="8" height="8" patternUnits="userSpaceOnUse">
       <path class="hatch" d="M -2 2 l 4 -4 M 0 8 l 8 -8 M 6 10 l 4 -4"/>
     </pattern>
-    <text class="heading" x={plot_left} y="32">"Water level through the morning"</text>
+    <text class="heading" x={plot_left} y="32">"Water level, in meters"</text>
     <GraphPaper/>
     <DemandStrip demand={game.real.demand}/>
     if race.phase != :sketching {

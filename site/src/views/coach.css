@@ -2,3 +2,7 @@
 b { display: block; font-size: 1.05em }
 span { color: var(--muted-foreground) }
 .warns b { color: light-dark(var(--impossible), #ff8fb1) }
+
+@media (max-width: 760px) {
+  .coach { flex: none }
+}

@@ -34,13 +34,19 @@ pub view Controls() {
     </div>
     <div class="group">
       <RaceButton/>
-      if race.phase == :reviewing and game.round.next() is some(next) {
-        <button class="primary" on.click={game.go_to(next)}>
-          "Next round"<Icon name={icons.arrow_right}/>
-        </button>
-      }
+      if race.phase == :reviewing { <OnwardButton/> }
     </div>
   </div>
+}
+
+view OnwardButton() {
+  if game.round.next() is some(next) {
+    <button class="primary" on.click={game.go_to(next)}>
+      "Next round"<Icon name={icons.arrow_right}/>
+    </button>
+  } else {
+    <button class="primary" on.click={game.new_tower()}>"Play again"</button>
+  }
 }
 
 // The second half of a double click mustn't skip the race that the first half began.

@@ -24,7 +24,7 @@ fn reading_at(time: Second) -> Reading {
 }
 
 fn column(field: Str, label: Str) -> data_table.Column {
-  data_table.column(field, label, sortable: false, numeric: true)
+  data_table.column(field, label, sortable: false, width: 58, numeric: true)
 }
 
 pub view Figures(on.close) {
@@ -33,8 +33,8 @@ pub view Figures(on.close) {
     column("time", "Time"),
     column("drawn", "Liters drawn"),
     column("left", "Liters left"),
-    column("real", "Real level"),
-    column("yours", "Your level"),
+    column("real", "Real"),
+    column("yours", "Yours"),
   ]
   live table = data_table.table(@readings, reading => reading.time, @columns, is_paged: false)
 

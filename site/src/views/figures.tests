@@ -4,7 +4,7 @@ import ../steps { draw, open_barrel, race_to_the_end }
 test "the numbers are offered only after the race, and give every twenty minutes" with test_tabs {
   tab = open_barrel()
   draw(tab, [(8.0, 6.0)])
-  expect not tab.is_visible("Numbers")
+  expect tab.is_disabled("Numbers")
   race_to_the_end(tab)
   tab.click("Numbers")
   rows = tab.texts(css("tbody tr"))

@@ -8,7 +8,7 @@ pub view Gauge(title: Str, shown: Tower, level: Level) {
 
   <div class="gauge">
     <svg viewBox="-4.2 -4.2 8.4 8.4" role="img" aria-label="The surface from above">
-      <circle class="ring" r={@surface.outer_radius}/>
+      <circle class="ring" class.dry={level == 0} r={@surface.outer_radius}/>
       if shown.shaft.exists() { <circle class="hole" r={@surface.inner_radius}/> }
     </svg>
     <p>

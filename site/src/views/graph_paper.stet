@@ -13,13 +13,15 @@ pub view GraphPaper() {
     y = y_of(meters * 1000)
     <path class="grid" class.major={meters % 2 == 0} d="M {plot_left} {y} H {plot_right}"/>
     if meters % 2 == 0 {
-      <text class="meters" x={plot_left - 8.0} y={y}>"{meters} m"</text>
+      <text class="meters" x={plot_left - 12.0} y={y}>{meters}</text>
     }
   }
   for time in 0..=morning.length by hour / 3 {
     <path class="grid" class.major={time % hour == 0} d="M {x_of(time)} {brim_y} V {floor_y}"/>
     if time % hour == 0 {
-      <text class="hour" x={x_of(time)} y={floor_y + 21.0}>{clock_text(time)}</text>
+      <text class="hour" x={min(x_of(time), plot_right - 6.0)} y={floor_y + 24.0}>
+        {clock_text(time)}
+      </text>
     }
   }
   <path class="axes" d="M {plot_left} {brim_y} V {floor_y} H {plot_right}"/>

@@ -6,7 +6,6 @@ input {
   min-height: 0;
   height: 22px;
   margin: 0 0 0 calc(6.875% - 8px);
-  accent-color: #8fd0ff;
 }
 
 .sum {
@@ -23,6 +22,6 @@ input {
 .amount { color: #c3d0e8 }
 .amount b { color: white; white-space: nowrap }
 
-@media (max-width: 1100px) {
+@container (max-width: 470px) {
   .amount b { display: block }
 }

@@ -9,4 +9,10 @@
   box-shadow: 0 0 0 1px rgb(34 48 77 / 0.2), 0 6px 20px rgb(34 48 77 / 0.15);
 }
 
-.desk { display: grid; grid-template-rows: auto 1fr }
+.desk { display: grid; grid-template-rows: auto 1fr; container-type: inline-size }
+
+/* On a phone the towers stand side by side, and the chart has the whole width below them. */
+@media (max-width: 760px) {
+  .stage { grid-template-columns: minmax(0, 1fr) minmax(0, 1fr); --label-size: 18px }
+  .desk { grid-area: 2 / 1 / 3 / 3 }
+}

@@ -17,6 +17,13 @@
 .too-wide { fill: var(--ink); font-size: 17px; font-weight: 700; text-anchor: end }
 .hoop { fill: rgb(255 255 255 / 0.45); stroke: var(--ink); stroke-width: 1.5 }
 
+.ruler { display: none; fill: var(--ink); font-size: 18px; text-anchor: end }
+.ruler text { dominant-baseline: central }
+
+@media (max-width: 760px) {
+  .ruler { display: inline }
+}
+
 @media (prefers-reduced-motion: no-preference) {
   .rising { animation: rise 0.9s ease-out }
 }

@@ -19,10 +19,11 @@ pub view RealTower() {
     <Scene label="The real tower" is_flowing={true}>
       if race.phase != :sketching { <Sightline level={@level} edge={half_width}/> }
       <TankPicture shown={game.real} level={@level} name="real"/>
+      <Ruler/>
       if tip.point is some(point) { <Probe level={point.level}/> }
     </Scene>
     if tip.point is some(point) {
-      <Gauge title="At your pen's height" shown={game.real} level={point.level}/>
+      <Gauge title="At your pen" shown={game.real} level={point.level}/>
     } else {
       <Gauge title="The real tower" shown={game.real} level={@level}/>
     }
@@ -66,7 +67,16 @@ view BuiltTower(built: Tower) {
 }
 
 view Sightline(level: Level, edge: F64) {
-  <path class="sightline" d="M 0 {y_of(level)} H {edge}"/>
+  if level > 0 { <path class="sightline" d="M 0 {y_of(level)} H {edge}"/> }
+}
+
+// This shows only on a phone, where the chart's own scale isn't beside the tower.
+view Ruler() {
+  <g class="ruler">
+    for meters in 0..=12 by 2 {
+      <text x={half_width - 2.0} y={y_of(meters * 1000)}>{meters}</text>
+    }
+  </g>
 }
 
 // A hoop round the real tank, at the height of the pen.

@@ -45,6 +45,6 @@ pub view Runners(real: Tower, sketched: Curve, time: Second) {
 }
 
 view Runner(x: F64, y: F64, edge: F64) {
-  <path class="sightline" d="M {x} {y} H {edge}"/>
+  if y < floor_y { <path class="sightline" d="M {x} {y} H {edge}"/> }
   <circle class="runner" cx={x} cy={y} r="7"/>
 }
