@@ -48,16 +48,17 @@ pub fn Sketch.place(edit self, step: Int, level: Int) {
 pub fn Sketch.add_stroke(edit self, path: [Point]) {
   first = path.first() else return
   if path.all(point => (point.time - first.time).abs() < step_length) {
-    @place(nearest_step(first.time), path[path.size - 1].level)
+    @add_tap(first.time, path[path.size - 1].level)
     return
   }
 
   for i in 1..path.size { @add_line(path[i - 1], path[i]) }
 }
 
-// A tap near either end goes to the nearest step that can be moved.
-pub fn nearest_step(time: pen.Coordinate) -> Step {
-  (time + step_length / 2).floor_div(step_length).clamp(1, step_count - 1)
+// A tap on one of the ends, or on a label above or below the grid, isn't meant as a point.
+fn Sketch.add_tap(edit self, time: pen.Coordinate, level: Int) {
+  nearest_step = (time + step_length / 2).floor_div(step_length)
+  if 0 <= level <= tank.height { @place(nearest_step, level) }
 }
 
 fn Sketch.add_line(edit self, from: Point, to: Point) {

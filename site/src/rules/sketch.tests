@@ -24,6 +24,11 @@ test "a tap places one point where it ends, and straight lines join that to the 
   expect sketch.has(12) and not sketch.has(13) and not sketch.is_blank()
 }
 
+test "a tap on an end, or off the grid, places nothing" {
+  tap = each((100, 11_990), (14_300, 10), (3600, -500), (3600, 12_500), (-900, 6000))
+  expect stroked(path([tap])).is_blank()
+}
+
 test "a stroke sets each step that it passes, whichever way it goes" {
   forward = stroked(path([(450, 9000), (1350, 6000)]))
   expect levels_at(forward, [2, 3, 4]) == [8500, 7500, 6500]

@@ -63,6 +63,16 @@ test "a curve can't be changed while it's racing" {
   expect ["Undo", "Smooth", "Clear"].all(label => tab.is_disabled(label))
 }
 
+test "clearing the sketch after a race leaves just the real level" {
+  tab = open_barrel()
+  draw(tab, [(8.0, 6.0)])
+  race_to_the_end(tab)
+  expect hourly_levels(tab, ".gap") == [10.0, 4.0, 2.0] and tab.count(css(".runner")) == 2
+  tab.click("Clear")
+  expect hourly_levels(tab, ".traced") == [10.0, 4.0, 2.0]
+  expect tab.count(css(".gap, .yours .runner, .yours .wall, .practice, .spotlight")) == 0
+}
+
 test "leaving a race stops it, and doesn't give away the next tower" {
   tab = open_barrel()
   draw(tab, [(8.0, 4.0)])

@@ -1,15 +1,16 @@
 // The chart that the student draws on.
+import ../rules/curve { Curve }
+import ../rules/morning
 import ../rules/pen { Point }
 import ../state/game
-import ../rules/morning
 import ../state/pad
 import ../state/race
 import ../state/tip
-import ./words { meters_text }
-import ./trace { Runners, Spotlight, Trace }
 import ./graph_paper { DemandStrip, GraphPaper }
 import ./ink { Ink }
 import ./scale { brim_y, chart_width, picture_height, plot_left }
+import ./trace { Runners, Spotlight, Trace }
+import ./words { meters_text }
 
 // The event gives pixels on the screen, and the chart may be drawn at any size.
 fn point_of(event: PointerEvent) -> Point {
@@ -36,6 +37,8 @@ fn tip_text(point: Point) -> Text {
 }
 
 pub view Chart() {
+  live sketched: Curve? = if pad.drawing.is_blank() { none } else { pad.sketched }
+
   <svg
     class="chart"
     viewBox="0 0 {chart_width} {picture_height}"
@@ -61,14 +64,14 @@ pub view Chart() {
     <DemandStrip demand={game.real.demand}/>
     if race.phase != :sketching {
       until = if race.phase == :racing { race.time } else { morning.length }
-      <Trace real={game.real} sketched={pad.sketched} until={until}/>
+      <Trace real={game.real} sketched={@sketched} until={until}/>
     } else if pad.drawing.is_blank() {
       <Invitation/>
     }
     if race.lesson is some(span) { <Spotlight span={span}/> }
     <Ink drawing={pad.drawing}/>
     if race.phase != :sketching {
-      <Runners real={game.real} sketched={pad.sketched} time={race.time}/>
+      <Runners real={game.real} sketched={@sketched} time={race.time}/>
     }
     if tip.point is some(point) { <Tip point={point}/> }
   </svg>

@@ -1,26 +1,31 @@
 // The real level on the chart, and the two runners that show where each curve has got to.
-import ../rules/morning { Second }
-import ../rules/tower { Tower }
 import ../rules/curve { Curve, time_of }
+import ../rules/morning { Second }
 import ../rules/score { Span }
+import ../rules/tank { Level }
+import ../rules/tower { Tower }
 import ./scale { brim_y, chart_width, floor_y, points_text, x_of, y_of }
 
-// The level at each whole minute.
-fn trace_of(real: Tower) -> List<(F64, F64)> {
-  List.filled_by(morning.length / 60 + 1, i => (x_of(i * 60), y_of(real.level_at(i * 60))))
+// A line through the level at each whole minute.
+fn trace(level_at: fn(Second) -> Level) -> List<(F64, F64)> {
+  List.filled_by(
+    morning.length / 60 + 1,
+    minute => (x_of(minute * 60), y_of(level_at(minute * 60))),
+  )
 }
 
-fn trace_of_sketch(sketched: Curve) -> List<(F64, F64)> {
-  List.filled_by(morning.length / 60 + 1, i => (x_of(i * 60), y_of(sketched.level_at(i * 60))))
-}
-
-pub view Trace(real: Tower, sketched: Curve, until: Second) {
-  live real_points = trace_of(real)
-  live sketched_points = trace_of_sketch(sketched)
+// The real level so far, and the gap between that and the sketch, if there's one.
+pub view Trace(real: Tower, sketched: Curve?, until: Second) {
+  live real_points = trace(time => real.level_at(time))
+  live sketched_points = sketched.map(it => trace(time => it.level_at(time)))
   live count = until / 60 + 1
-  live gap = @real_points[..@count] + @sketched_points[..@count].reversed()
 
-  <polygon class="gap" points={points_text(@gap)}/>
+  if @sketched_points is some(points) {
+    <polygon
+      class="gap"
+      points={points_text(@real_points[..@count] + points[..@count].reversed())}
+    />
+  }
   <polyline class="traced" points={points_text(@real_points[..@count])}/>
 }
 
@@ -36,11 +41,13 @@ pub view Spotlight(span: Span) {
 }
 
 // Each runner has a line out to its own tower.
-pub view Runners(real: Tower, sketched: Curve, time: Second) {
+pub view Runners(real: Tower, sketched: Curve?, time: Second) {
   live x = x_of(time)
 
   <path class="now" d="M {@x} {brim_y} V {floor_y}"/>
-  <g class="yours"><Runner x={@x} y={y_of(sketched.level_at(time))} edge={chart_width}/></g>
+  if sketched is some(it) {
+    <g class="yours"><Runner x={@x} y={y_of(it.level_at(time))} edge={chart_width}/></g>
+  }
   <g class="real"><Runner x={@x} y={y_of(real.level_at(time))} edge={0.0}/></g>
 }
 
