@@ -54,6 +54,7 @@ spec fn Curve.never_falls_in(self, stretch: Stretch) -> Bool {
 }
 
 pub fn Curve.impossible_stretches(self) -> List<Stretch> {
+  claim never panics
   claim every step in 0..step_count { @falls_after(step) or result.any(it => it.covers(step)) }
   claim every stretch in result { @never_falls_in(stretch) }
   claim result.is_empty() == @falls_throughout()
@@ -78,6 +79,7 @@ pub fn Curve.impossible_stretches(self) -> List<Stretch> {
 // The tower that would drain along this curve, if it had the real one's town and shaft. Whatever
 // the town draws in a step has to fit between the levels at that step's two ends.
 pub fn Curve.tower_like(self, real: Tower) -> Tower? {
+  claim never panics
   claim (result is not none) == @falls_throughout()
   claim if result is some(built) {
     built.tank.capacity() == real.tank.capacity()
@@ -90,5 +92,22 @@ pub fn Curve.tower_like(self, real: Tower) -> Tower? {
     Mark { level: @levels[step], liters: real.water_at(time_of(step)).remaining }
   })
 
+  prove every later in 0..=step_count {
+    every earlier in 0..later {
+      marks[later].level < marks[earlier].level and marks[later].liters < marks[earlier].liters
+    }
+  } by {
+    keeps_falling(self, earlier, later)
+    morning.water_only_leaves(real.demand, time_of(earlier), time_of(later))
+  }
+
   Tower(Tank(marks), real.demand, real.shaft)
+}
+
+// A curve that falls at each step is lower at any later one.
+proof fn keeps_falling(falling: Curve, earlier: Step, later: Step) {
+  require falling.falls_throughout() and earlier < later
+  claim falling.levels[later] < falling.levels[earlier]
+
+  if earlier < later - 1 { keeps_falling(falling, earlier, later - 1) }
 }

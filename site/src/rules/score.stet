@@ -18,6 +18,7 @@ const notable_miss = 200
 pub data Score { points: Percent, closeness: Percent, steepness: Percent, average_gap: Int }
 
 pub fn compare(sketched: Curve, real: Curve) -> Score {
+  claim never panics
   claim if sketched == real { result.points == 100 }
   claim if result.points == 100 { result.average_gap < 15 }
 

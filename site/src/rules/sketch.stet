@@ -46,6 +46,8 @@ pub fn Sketch.place(edit self, step: Int, level: Int) {
 // The path is where the pen went between touching down and lifting. If it stayed within a step of
 // where it began, that's a tap, which places one point.
 pub fn Sketch.add_stroke(edit self, path: [Point]) {
+  claim never panics
+
   first = path.first() else return
   if path.all(point => (point.time - first.time).abs() < step_length) {
     @add_tap(first.time, path[path.size - 1].level)

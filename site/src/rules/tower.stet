@@ -26,12 +26,14 @@ pub fn Tower.new(take tank: Tank, demand: Demand, shaft: Shaft) -> Tower {
 }
 
 pub fn Tower.water_at(self, time: Second) -> Water {
-  claim result.drawn + result.remaining == @tank.capacity()
+  claim never panics
+  claim result.start == @tank.capacity() and result.drawn + result.remaining == result.start
 
   @demand.water_at(time)
 }
 
 pub fn Tower.level_at(self, time: Second) -> Level {
+  claim never panics
   claim if time == 0 { result == tank.height }
   claim if time == morning.length { result == 0 }
 
