@@ -61,6 +61,7 @@ pub fn Curve.impossible_stretches(self) -> List<Stretch> {
 
   var stretches = List<Stretch>()
   for step in 0..step_count {
+    // So far, the stretches cover just the steps that don't fall.
     invariant every done in 0..step { @falls_after(done) or stretches.any(it => it.covers(done)) }
     invariant every stretch in stretches { @never_falls_in(stretch) }
 

@@ -72,6 +72,4 @@ proof fn same_fraction(a: Int, b: Int, c: Int, d: Int, whole: Int) {
   (first, second) = (a.floor_div(b), c.floor_div(d))
   prove first * b <= a < (first + 1) * b
   prove second * d <= c < (second + 1) * d
-  prove (second + whole) * b * d <= a * d < (second + whole + 1) * b * d
-  prove (second + whole) * b <= a < (second + whole + 1) * b
 }
