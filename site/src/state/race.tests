@@ -1,6 +1,6 @@
 import test_tabs { BrowserTab, becomes_true, css, wait }
 import ../steps {
-  draw, hourly_levels, number_in, open_barrel, race_to_the_end, round_tab, x_at, y_at,
+  draw, hourly_levels, number_in, open_barrel, points_of, race_to_the_end, round_tab, x_at, y_at,
 }
 
 with test_tabs
@@ -67,7 +67,8 @@ test "clearing the sketch after a race leaves just the real level" {
   tab = open_barrel()
   draw(tab, [(8.0, 6.0)])
   race_to_the_end(tab)
-  expect hourly_levels(tab, ".gap") == [10.0, 4.0, 2.0] and tab.count(css(".runner")) == 2
+  gap_at_eight = points_of(tab, ".gap").filter(((x, _)) => x == x_at(8.0)).map(((_, y)) => y)
+  expect gap_at_eight == [y_at(4.0), y_at(6.0)] and tab.count(css(".runner")) == 2
   tab.click("Clear")
   expect hourly_levels(tab, ".traced") == [10.0, 4.0, 2.0]
   expect tab.count(css(".gap, .yours .runner, .yours .wall, .practice, .spotlight")) == 0

@@ -105,3 +105,18 @@ test "a stroke stays in its own round if the round changes under it" {
   tab.click(round_tab("Breakfast rush"))
   expect hourly_levels(tab) == [8.0, 4.0, 2.0]
 }
+
+test "the ink is solid only where the pen has been" {
+  tab = open_barrel()
+  draw(tab, [(6.95, 8.0), (7.1, 8.0)])
+  expect tab.attribute(css(".inked"), "d")?.trim()
+    == "M 44 56 L 44 56 M 188 184 L 188 184 L 200 184 M 620 440 L 620 440"
+}
+
+test "the axes' labels stand at their own levels and hours" {
+  tab = open_barrel()
+  expect tab.texts(css(".meters")) == ["0", "2", "4", "6", "8", "10", "12"]
+  expect tab.texts(css(".hour")) == ["6:00", "7:00", "8:00", "9:00", "10:00"]
+  expect tab.attribute(css(".meters", text: "4"), "y")?.to_float() == y_at(4.0)
+  expect tab.attribute(css(".hour", text: "7:00"), "x")?.to_float() == x_at(7.0)
+}

@@ -92,3 +92,11 @@ test "after a race comes the next round" {
   tab.click("Next round")
   expect tab.address().starts_with("/?round=6&") and tab.count(css(".points")) == 0
 }
+
+test "in a hollow tower, the lesson is about the ring of water" {
+  // This tower's shaft is widest at the brim, so its level starts far faster than a straight line.
+  tab = open_tab("/?round=7&tower=2")
+  draw(tab, [(8.0, 6.0)])
+  race_to_the_end(tab)
+  expect remark(tab).contains("from 6:00 to 6:20. The ring of water is thinner")
+}
