@@ -20,6 +20,24 @@ test "the address gives someone else the same tower" {
   expect outline(open_tab(tab.address(), browser: "friend")) == outline(tab)
 }
 
+// rounds.tests pins every tower. This pins the way from an address to one, in the page's own code.
+test "an old link opens the tower that it always has" {
+  (round, liters, area) = each(
+    (1, "391,200 L", "43.1"),
+    (2, "218,400 L", "5.2"),
+    (3, "247,200 L", "29.6"),
+    (4, "232,800 L", "5.5"),
+    (5, "367,200 L", "30.6"),
+    (6, "259,200 L", "5.4"),
+    (7, "309,600 L", "36.3"),
+    (8, "217,600 L", "37.0"),
+  )
+
+  tab = open_tab("/?round={round}&tower=494")
+  expect tab.texts(css(".amount b")) == ["0 L", liters, liters]
+  expect tab.texts(css(".real .reading")) == ["Level 12.00 m Area {area} m²"]
+}
+
 test "a round keeps its tower while another is showing" {
   tab = open_tab("/?round=4&tower=12")
   tab.click(round_tab("The funnel"))

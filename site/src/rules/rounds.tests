@@ -1,3 +1,6 @@
+import codec
+import sha256
+
 test "every tower can be built, fits its picture, and has a curve that earns three stars" {
   set_time_limit(120s)
   round = each(Round.all)
@@ -23,6 +26,34 @@ test "the rush and the shaft come in the later rounds" (number: TowerNumber) {
 test "a number always gives the same tower, and another number gives another" {
   round = each(Round.all)
   expect round.tower(7) == round.tower(7) and round.tower(7) != round.tower(8)
+}
+
+// All that a student can see of a tower, written so that renaming a field doesn't change it.
+fn measurements(real: Tower) -> Text {
+  rush = real.demand.rush.map(it => "{it.from} {it.until} {it.extra}") else "steady"
+  shaft = "{real.shaft.floor_radius.to_fixed(3)} {real.shaft.brim_radius.to_fixed(3)}"
+  marks = real.tank.marks.map(mark => "{mark.level}:{mark.liters}").join(" ")
+  "{real.demand.usual} {rush} {shaft} {marks}"
+}
+
+// Links to these towers have been handed out. If this fails, they'd open other towers, so mend the
+// code and leave the digests. A change to the score can do that too, through `needs_thought`.
+test "every link gives the tower that it always has" {
+  set_time_limit(120s)
+  (round_number, digest) = each(
+    (1, "2e58d9771501588b"),
+    (2, "23012c1c3a5d04c8"),
+    (3, "d9a31cacdd62ee53"),
+    (4, "79a94a0c6348e9d7"),
+    (5, "8bfaf7a797acfc87"),
+    (6, "f6ad922294968c12"),
+    (7, "8c244e4f1c95d9ee"),
+    (8, "662e5e39d95e562f"),
+  )
+
+  round = Round.all.first_where(it => it.number() == round_number) else panic("a round has gone")
+  towers = List.filled_by(999, i => measurements(round.tower(i + 1)))
+  expect codec.hex(sha256.sha256(towers.join("\n"))[..8]) == digest
 }
 
 expect Round.drums.next() == :funnel and Round.finale.next() is none
