@@ -56,3 +56,26 @@ pub proof fn water_only_leaves(demand: Demand, earlier: Second, later: Second) {
   claim demand.drawn_by(earlier) <= demand.drawn_by(later)
   claim if later - earlier >= 60 { demand.drawn_by(earlier) < demand.drawn_by(later) }
 }
+
+// The rate that the chart shows, added up second by second, in sixtieths of a liter.
+pub spec fn Demand.flow_until(self, time: Second) -> Int {
+  if time == 0 { 0 } else { @flow_until(time - 1) + @rate_at(time - 1) }
+}
+
+pub proof fn drawn_follows_rate(demand: Demand, time: Second) {
+  claim demand.drawn_by(time) == demand.flow_until(time) / 60
+
+  flow_adds_up(demand, time)
+}
+
+proof fn flow_adds_up(demand: Demand, time: Second) {
+  spec extra = if demand.rush is some(rush) {
+    rush.extra * (min(time, rush.until) - min(time, rush.from))
+  } else {
+    0
+  }
+
+  claim demand.flow_until(time) == demand.usual * time + extra
+
+  if time > 0 { flow_adds_up(demand, time - 1) }
+}

@@ -47,8 +47,22 @@ pub fn Tank.level_of(self, liters: Int) -> Level {
     if liters <= mark.liters { result <= mark.level }
   }
 
+  claim every i in 1..@marks.size {
+    if @marks[i].liters <= liters <= @marks[i - 1].liters {
+      fills_to(result, liters, @marks[i], @marks[i - 1])
+        and not fills_to(result + 1, liters, @marks[i], @marks[i - 1])
+    }
+  }
+
   band = @band_holding(liters)
   band.bottom.level + (liters - band.bottom.liters) * band.thickness() / band.liters()
+}
+
+// Whether `liters` are enough to reach `level`, if each millimeter between two marks holds the
+// same.
+spec fn fills_to(level: Int, liters: Int, bottom: Mark, top: Mark) -> Bool {
+  (level - bottom.level) * (top.liters - bottom.liters)
+    <= (liters - bottom.liters) * (top.level - bottom.level)
 }
 
 // The part of a tank between two marks that are next to each other.
@@ -63,7 +77,12 @@ pub fn Band.area(self) -> F64 { F64(@liters()) / F64(@thickness()) }
 pub fn Tank.bands(self) -> List<Band> { List.filled_by(@marks.size - 1, i => @band(i)) }
 
 // The band that the water's surface is in, when it stands at `level`.
-pub fn Tank.band_at(self, level: Level) -> Band { @highest_band(bottom => bottom.level <= level) }
+pub fn Tank.band_at(self, level: Level) -> Band {
+  claim result.bottom.level <= level <= result.top.level
+  claim any i in 1..@marks.size { result == Band { top: @marks[i - 1], bottom: @marks[i] } }
+
+  @highest_band(bottom => bottom.level <= level)
+}
 
 fn Tank.band_holding(self, liters: Int) -> Band { @highest_band(bottom => bottom.liters <= liters) }
 

@@ -28,12 +28,14 @@ pub fn Tower.new(take tank: Tank, demand: Demand, shaft: Shaft) -> Tower {
 pub fn Tower.water_at(self, time: Second) -> Water {
   claim never panics
   claim result.start == @tank.capacity() and result.drawn + result.remaining == result.start
+  claim result.drawn == @demand.drawn_by(time)
 
   @demand.water_at(time)
 }
 
 pub fn Tower.level_at(self, time: Second) -> Level {
   claim never panics
+  claim result == @tank.level_of(@tank.capacity() - @demand.drawn_by(time))
   claim if time == 0 { result == tank.height }
   claim if time == morning.length { result == 0 }
 
