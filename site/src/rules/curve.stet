@@ -21,7 +21,19 @@ pub fn traced_by(draining: Tower) -> Curve {
   Curve { levels: List.filled_by(step_count + 1, step => draining.level_at(time_of(step))) }
 }
 
+// Whether `level` is `part / whole` of the way from one level to another, rounded down.
+pub spec fn is_on_line(level: Int, from: Int, to: Int, part: Int, whole: Int) -> Bool {
+  level * whole <= from * (whole - part) + to * part < (level + 1) * whole
+}
+
 pub fn Curve.level_at(self, time: Second) -> Level {
+  claim never panics
+  claim every i in 0..step_count {
+    if time_of(i) <= time <= time_of(i + 1) {
+      is_on_line(result, @levels[i], @levels[i + 1], time - time_of(i), step_length)
+    }
+  }
+
   step = min(time / step_length, step_count - 1)
   (before, after) = (@levels[step], @levels[step + 1])
   before + ((after - before) * (time - time_of(step))).floor_div(step_length)
@@ -30,6 +42,10 @@ pub fn Curve.level_at(self, time: Second) -> Level {
 fn Curve.falls_after(self, step: Int) -> Bool { @levels[step + 1] < @levels[step] }
 
 pub fn Curve.falls_throughout(self) -> Bool {
+  claim result == every later in 0..=step_count {
+    every earlier in 0..later { @levels[later] < @levels[earlier] }
+  }
+
   every step in 0..step_count { @falls_after(step) }
 }
 
@@ -53,17 +69,28 @@ spec fn Curve.never_falls_in(self, stretch: Stretch) -> Bool {
     and (every step in stretch.from..stretch.until { not @falls_after(step) })
 }
 
+spec fn Curve.is_named_rightly(self, stretch: Stretch) -> Bool {
+  (stretch.fault == :flat)
+    == (every step in stretch.from..stretch.until { @levels[step + 1] == @levels[step] })
+}
+
 pub fn Curve.impossible_stretches(self) -> List<Stretch> {
   claim never panics
   claim every step in 0..step_count { @falls_after(step) or result.any(it => it.covers(step)) }
   claim every stretch in result { @never_falls_in(stretch) }
   claim result.is_empty() == @falls_throughout()
+  claim every stretch in result { @is_named_rightly(stretch) }
+
+  // They're in order, and no two touch, so each is as long as it can be.
+  claim every i in 1..result.size { result[i - 1].until < result[i].from }
 
   var stretches = List<Stretch>()
   for step in 0..step_count {
     // So far, the stretches cover just the steps that don't fall.
     invariant every done in 0..step { @falls_after(done) or stretches.any(it => it.covers(done)) }
     invariant every stretch in stretches { @never_falls_in(stretch) }
+    invariant every stretch in stretches { @is_named_rightly(stretch) and stretch.until <= step }
+    invariant every i in 1..stretches.size { stretches[i - 1].until < stretches[i].from }
 
     fault = @fault_after(step) else continue
     if stretches.last() is some(last) and last.until == step {
@@ -85,6 +112,7 @@ pub fn Curve.tower_like(self, real: Tower) -> Tower? {
   claim if result is some(built) {
     built.tank.capacity() == real.tank.capacity()
       and built.demand == real.demand
+      and identical(built.shaft, real.shaft)
       and (every step in 0..=step_count { built.level_at(time_of(step)) == @levels[step] })
   }
 

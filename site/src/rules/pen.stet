@@ -1,5 +1,6 @@
 // Where a pen has been. A point doesn't say when the pen was there, so nothing that's made from
 // points can depend on that.
+import ./curve { is_on_line }
 
 pub const reach = 1_000_000
 
@@ -12,6 +13,13 @@ pub data Point { time: Coordinate, level: Coordinate }
 
 // The level at which the line between two points passes `time`, rounded down, if it does.
 pub fn crossing(from: Point, to: Point, time: Int) -> Int? {
+  spec left = if from.time < to.time { from } else { to }
+  spec right = if from.time < to.time { to } else { from }
+  claim (result is not none) == (left.time <= time <= right.time and left.time < right.time)
+  claim if result is some(level) {
+    is_on_line(level, left.level, right.level, time - left.time, right.time - left.time)
+  }
+
   if from.time > to.time { return level_between(to, from, time) }
   level_between(from, to, time)
 }

@@ -9,6 +9,8 @@ pub type Sketch { levels: List<Level?> }
   claim @levels[0] == some(tank.height) and @levels[step_count] == some(0)
 
 pub fn Sketch.new() -> Sketch {
+  claim every step in 1..step_count { not result.has(step) }
+
   var levels = List<Level?>.filled(step_count + 1, none)
   levels[0] = tank.height
   levels[step_count] = 0
@@ -20,11 +22,30 @@ pub fn Sketch.has(self, step: Step) -> Bool { @levels[step] is not none }
 pub fn Sketch.is_blank(self) -> Bool { self == Sketch() }
 
 pub fn Sketch.curve(self) -> Curve {
+  claim never panics
   claim every step in 0..=step_count {
     if @levels[step] is some(level) { result.levels[step] == level }
   }
 
   Curve { levels: List.filled_by(step_count + 1, step => @bridged_level(step)) }
+}
+
+// A step that was left out lies on the straight line between the nearest two that were drawn.
+pub proof fn gaps_are_bridged(sketch: Sketch, before: Step, step: Step, after: Step) {
+  require before < step < after and sketch.has(before) and sketch.has(after)
+  require every between in before + 1..after { not sketch.has(between) }
+
+  spec levels = sketch.curve().levels
+  spec part = time_of(step) - time_of(before)
+  spec whole = time_of(after) - time_of(before)
+  claim curve.is_on_line(levels[step], levels[before], levels[after], part, whole)
+
+  prove sketch.levels[..step].find_last_where(it => it is not none) == some(before)
+  prove sketch.levels[step..][after - step] is not none
+  prove sketch.levels[step..].find_where(it => it is not none) == some(after - step)
+  prove levels[step] == sketch.bridged_level(step)
+  prove pen.crossing(sketch.point(before), sketch.point(after), time_of(step)) == some(levels[step])
+  prove sketch.point(before).level == levels[before] and sketch.point(after).level == levels[after]
 }
 
 fn Sketch.bridged_level(self, step: Step) -> Level {
@@ -40,6 +61,11 @@ fn Sketch.point(self, step: Step) -> Point {
 
 // Sets one step's level, as near to `level` as the tank allows.
 pub fn Sketch.place(edit self, step: Int, level: Int) {
+  claim every other in 1..step_count {
+    @levels[other]
+      == if other == step { some(level.clamp(0, tank.height)) } else { old @levels[other] }
+  }
+
   if 0 < step < step_count { @levels[step] = level.clamp(0, tank.height) }
 }
 
