@@ -17,8 +17,26 @@ const notable_miss = 200
 
 pub data Score { points: Percent, closeness: Percent, steepness: Percent, average_gap: Int }
 
+// How far apart two curves are, added up over every five minutes.
+pub spec fn gap_between(a: Curve, b: Curve) -> Int {
+  range_list(0, 49).sum(step => (a.levels[step] - b.levels[step]).abs())
+}
+
+// How much the gap between two curves changes, added up over every twenty minutes.
+pub spec fn drift_between(a: Curve, b: Curve) -> Int {
+  range_list(0, 12).sum(i => {
+    ((a.levels[4 * i] - b.levels[4 * i]) - (a.levels[4 * i + 4] - b.levels[4 * i + 4])).abs()
+  })
+}
+
 pub fn compare(sketched: Curve, real: Curve) -> Score {
   claim never panics
+
+  // The numbers are README.md's. Closeness runs out at 1.5 m, and steepness at 9 m.
+  claim result.average_gap == gap_between(sketched, real) / 48
+  claim result.closeness == max(100 - result.average_gap / 15, 0)
+  claim result.steepness == max(100 - drift_between(sketched, real) / 90, 0)
+  claim 0 <= result.closeness + result.steepness - 2 * result.points <= 1
   claim if sketched == real { result.points == 100 }
   claim if result.points == 100 { result.average_gap < 15 }
 
@@ -26,6 +44,20 @@ pub fn compare(sketched: Curve, real: Curve) -> Score {
   closeness = percent_left(average_gap, worst_gap)
   steepness = percent_left(spans(sketched, real).sum(span => span.miss()), worst_miss)
   Score { points: (closeness + steepness) / 2, closeness, steepness, average_gap }
+}
+
+// A curve that's further out in both ways never gets more points. If it's out by another 15 mm on
+// average and another 90 mm in steepness, it gets fewer, as long as there are any to lose.
+pub proof fn further_out_scores_less(near: Curve, far: Curve, real: Curve) {
+  spec more_gap = gap_between(far, real) - gap_between(near, real)
+  spec more_drift = drift_between(far, real) - drift_between(near, real)
+  spec better = compare(near, real)
+  claim if more_gap >= 0 and more_drift >= 0 { compare(far, real).points <= better.points }
+  claim if more_gap >= 48 * 15
+      and more_drift >= 90
+      and min(better.closeness, better.steepness) > 0 {
+    compare(far, real).points < better.points
+  }
 }
 
 fn total_gap(sketched: Curve, real: Curve) -> Int {
@@ -53,6 +85,16 @@ fn spans(sketched: Curve, real: Curve) -> List<Span> {
 
 // The twenty minutes in which the sketch's steepness is furthest out, if that's worth a mention.
 pub fn worst_span(sketched: Curve, real: Curve) -> Span? {
+  claim every span in spans(sketched, real) {
+    if result is some(worst) { span.miss() <= worst.miss() } else { span.miss() < 200 }
+  }
+
+  claim if result is some(worst) {
+    worst.until == worst.from + 4
+      and worst.sketched_fall == sketched.levels[worst.from] - sketched.levels[worst.until]
+      and worst.real_fall == real.levels[worst.from] - real.levels[worst.until]
+  }
+
   spans(sketched, real).filter(span => span.miss() >= notable_miss).max_by(span => span.miss())
 }
 

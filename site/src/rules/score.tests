@@ -15,6 +15,19 @@ test "a wobble inside a span costs a little closeness and no steepness" {
   expect score == Score { points: 99, closeness: 99, steepness: 100, average_gap: 15 }
 }
 
+test "the deeper a curve sags below the real one, the fewer points it gets" {
+  // A sag that's 600 mm deep at eight is 300 mm out on average, and its falls are 1.2 m out in all.
+  points = [0, 600, 1200, 2400, 4800].map(depth => {
+    sag = List.filled_by(
+      49,
+      step => (step, 12_000 - 250 * step - depth * min(step, 48 - step) / 24),
+    )
+    compare(diagonal(except: sag), diagonal()).points
+  })
+
+  expect points == [100, 83, 67, 33, 0]
+}
+
 test "a curve that's far out scores nothing" {
   expect compare(diagonal(), curve.traced_by(mushroom())).points == 0
 }
