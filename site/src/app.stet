@@ -9,6 +9,9 @@ import ./views/round_tabs { RoundTabs }
 import ./views/score_card { ScoreCard }
 import ./views/stage { Stage }
 
+// Stars are saved in just one place, so no other handler can go round the rule for earning them.
+claim never uses Storage.set except [race.record_entry]
+
 view Page() {
   <main on.keydown={commands.press(event)}>
     <header>

@@ -1,7 +1,8 @@
 // The best that a student has done in each round.
 import json { Json }
+import ./curve { Curve }
 import ./rounds { Round }
-import ./score { Percent }
+import ./score { Percent, Stars }
 
 // The keys are the rounds' names, so rounds can be added or reordered later.
 pub data Progress { best: Map<Text, Percent> = Map() }
@@ -9,11 +10,21 @@ pub Progress is Json
 
 pub fn Progress.best_in(self, round: Round) -> Percent? { @best.get(round.name) }
 
-pub fn Progress.record(edit self, round: Round, points: Percent) {
-  claim @best_in(round) == max(points, (old self).best_in(round) else 0)
+pub fn Progress.stars_in(self, round: Round) -> Stars { score.stars_for(@best_in(round) else 0) }
+
+pub fn Progress.record(edit self, round: Round, raced: Curve, real: Curve) {
+  // A round's tab gains just the stars that the score card shows, and never loses any.
+  claim @stars_in(round) == max((old self).stars_in(round), score.stars_earned(raced, real))
+  claim if raced.falls_throughout() {
+    @best_in(round) == max(score.compare(raced, real).points, (old self).best_in(round) else 0)
+  } else {
+    identical(self, old self)
+  }
+
   claim every other: Round {
     other == round or @best_in(other) == (old self).best_in(other)
   }
 
+  points = score.counted_points(raced, real) else return
   @best[round.name] = max(points, @best_in(round) else 0)
 }

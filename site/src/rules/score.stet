@@ -103,10 +103,27 @@ pub const two_stars = 65
 pub const three_stars = 80
 
 pub fn stars_for(points: Percent) -> Stars {
+  claim (result >= 1) == (points >= 50)
+    and (result >= 2) == (points >= 65)
+    and (result == 3) == (points >= 80)
+
   [one_star, two_stars, three_stars].count(needed => points >= needed)
 }
 
-// A curve that no tower could follow earns no stars, however close it is.
+// The points that count toward stars. A curve that no tower could follow has none, however close.
+pub fn counted_points(sketched: Curve, real: Curve) -> Percent? {
+  if sketched.falls_throughout() { compare(sketched, real).points } else { none }
+}
+
 pub fn stars_earned(sketched: Curve, real: Curve) -> Stars {
-  if sketched.falls_throughout() { stars_for(compare(sketched, real).points) } else { 0 }
+  claim if sketched.impossible_stretches().is_empty() {
+    result == stars_for(compare(sketched, real).points)
+  } else {
+    result == 0
+  }
+
+  // Whatever the formula, it mustn't hand its top mark to a curve that's plainly wrong.
+  claim if gap_between(sketched, real) >= 48 * 1000 { result < 3 }
+
+  stars_for(counted_points(sketched, real) else 0)
 }

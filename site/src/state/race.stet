@@ -69,9 +69,8 @@ action play() {
 // This waits for the race to end, or the round's stars would give the result away.
 fn record_entry() {
   raced = @entry else return
-  if not raced.falls_throughout() { return }
-  (round, points) = (game.round, score.compare(raced, game.answer).points)
-  @slot.change(it => it.record(round, points))
+  (round, real) = (game.round, game.answer)
+  @slot.change(it => it.record(round, raced, real))
 }
 
 // A race that's cut short still counts.

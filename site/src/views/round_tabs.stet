@@ -1,7 +1,6 @@
 // The row of rounds, with the stars that have been earned in each.
 import widgets/tabs
 import ../rules/rounds { Round }
-import ../rules/score
 import ../state/game
 import ../state/race
 import ./score_card { StarRow }
@@ -18,7 +17,7 @@ pub view RoundTabs() {
     view label(round) {
       <span class="round-label">
         <span class="round-title">{round.title}</span>
-        <StarRow count={score.stars_for(race.bests.best_in(round) else 0)}/>
+        <StarRow count={race.bests.stars_in(round)}/>
       </span>
     }
   </tabs.Tabs>
