@@ -29,10 +29,51 @@ fn level_between(left: Point, right: Point, time: Int) -> Int? {
   left.level + ((right.level - left.level) * (time - left.time)).floor_div(right.time - left.time)
 }
 
+// The level at which the pen last passed `time`, if it ever did.
+pub fn last_crossing(path: [Point], time: Int) -> Int? {
+  claim result == level_left_by(path, time)
+
+  for end in reverse 1..path.size {
+    invariant level_left_by(path, time) == level_left_by(path[..end], time)
+
+    if crossing(path[end - 1], path[end], time) is some(level) { return level }
+  }
+
+  none
+}
+
+// Each line of a path draws over those before it.
+pub spec fn level_left_by(path: [Point], time: Int) -> Int? {
+  if path.size < 2 { return none }
+  if crossing(path[path.size - 2], path[path.size - 1], time) is some(level) { return level }
+  level_left_by(path[..path.size - 1], time)
+}
+
+// The line may be upright, and `middle` may repeat one of its ends, as it does when the pen rests.
 pub spec fn lies_on_line(middle: Point, from: Point, to: Point) -> Bool {
-  min(from.time, to.time) < middle.time < max(from.time, to.time)
+  min(from.time, to.time) <= middle.time <= max(from.time, to.time)
     and (middle.level - from.level) * (to.time - from.time)
       == (to.level - from.level) * (middle.time - from.time)
+}
+
+// `slow` is `quick` with one more point, at `extra`, on the line between its neighbors.
+pub spec fn has_extra_point(slow: [Point], quick: [Point], extra: Int) -> Bool {
+  0 < extra < quick.size
+    and slow.size == quick.size + 1
+    and slow[..extra] == quick[..extra]
+    and (every i in extra..quick.size { slow[i + 1] == quick[i] })
+    and lies_on_line(slow[extra], quick[extra - 1], quick[extra])
+}
+
+pub proof fn slow_path_leaves_the_same(slow: [Point], quick: [Point], extra: Int, time: Int) {
+  require has_extra_point(slow, quick, extra)
+  claim level_left_by(slow, time) == level_left_by(quick, time)
+
+  if extra == quick.size - 1 {
+    extra_point_changes_nothing(quick[extra - 1], slow[extra], quick[extra], time)
+  } else {
+    slow_path_leaves_the_same(slow[..slow.size - 1], quick[..quick.size - 1], extra, time)
+  }
 }
 
 // A slow hand reports more points along a line than a quick one does, and they change nothing.
@@ -45,15 +86,17 @@ pub proof fn extra_point_changes_nothing(from: Point, middle: Point, to: Point, 
       crossing(from, middle, time)
     }
 
-  if from.time < to.time {
+  if from.time < middle.time < to.time {
     halves_agree(from, middle, to, time)
-  } else {
+  } else if to.time < middle.time < from.time {
     halves_agree(to, middle, from, time)
+  } else {
+    prove from.time == to.time or middle == from or middle == to
   }
 }
 
 proof fn halves_agree(left: Point, middle: Point, right: Point, time: Int) {
-  require left.time < right.time and lies_on_line(middle, left, right)
+  require left.time < middle.time < right.time and lies_on_line(middle, left, right)
 
   spec whole = level_between(left, right, time)
   claim if left.time <= time <= middle.time { level_between(left, middle, time) == whole }

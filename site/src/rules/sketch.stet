@@ -73,26 +73,79 @@ pub fn Sketch.place(edit self, step: Int, level: Int) {
 // where it began, that's a tap, which places one point.
 pub fn Sketch.add_stroke(edit self, path: [Point]) {
   claim never panics
+  claim if not is_tap(path) {
+    every step in 1..step_count {
+      if pen.level_left_by(path, time_of(step)) is some(level) {
+        @levels[step] == level.clamp(0, tank.height)
+      } else {
+        @levels[step] == old @levels[step]
+      }
+    }
+  }
+
+  claim if is_tap(path) and path.last() is some(last) {
+    every step in 1..step_count {
+      if -150 <= path[0].time - time_of(step) < 150 and 0 <= last.level <= tank.height {
+        @levels[step] == last.level
+      } else {
+        @levels[step] == old @levels[step]
+      }
+    }
+  }
 
   first = path.first() else return
-  if path.all(point => (point.time - first.time).abs() < step_length) {
+  if is_tap(path) {
     @add_tap(first.time, path[path.size - 1].level)
     return
   }
 
-  for i in 1..path.size { @add_line(path[i - 1], path[i]) }
+  @draw_over(readings(path))
+}
+
+fn is_tap(path: [Point]) -> Bool {
+  path.all(point => (point.time - path[0].time).abs() < step_length)
+}
+
+// The level that a path gives to each step that it passes, along with the two that are given.
+fn readings(path: [Point]) -> List<Level?> {
+  List.filled_by(step_count + 1, step => reading(path, step))
+}
+
+fn reading(path: [Point], step: Step) -> Level? {
+  if step == 0 { return tank.height }
+  if step == step_count { return 0 }
+  (try pen.last_crossing(path, time_of(step))).clamp(0, tank.height)
+}
+
+fn Sketch.draw_over(edit self, drawn: [Level?]) {
+  for step in 1..step_count {
+    if drawn[step] is some(level) { @place(step, level) }
+  }
+}
+
+pub fn Sketch.with_stroke(self, path: [Point]) -> Sketch {
+  var changed = self
+  changed.add_stroke(path)
+  changed
+}
+
+// An extra point anywhere along a stroke's lines changes nothing, and so nor do any number of them.
+pub proof fn speed_changes_nothing(sketch: Sketch, slow: [Point], quick: [Point], extra: Int) {
+  require pen.has_extra_point(slow, quick, extra)
+  claim sketch.with_stroke(slow) == sketch.with_stroke(quick)
+
+  prove is_tap(slow) == is_tap(quick)
+  prove every step in 0..=step_count { reading(slow, step) == reading(quick, step) } by {
+    pen.slow_path_leaves_the_same(slow, quick, extra, time_of(step))
+  }
+
+  prove readings(slow) == readings(quick)
 }
 
 // A tap on one of the ends, or on a label above or below the grid, isn't meant as a point.
 fn Sketch.add_tap(edit self, time: pen.Coordinate, level: Int) {
   nearest_step = (time + step_length / 2).floor_div(step_length)
   if 0 <= level <= tank.height { @place(nearest_step, level) }
-}
-
-fn Sketch.add_line(edit self, from: Point, to: Point) {
-  for step in 1..step_count {
-    if pen.crossing(from, to, time_of(step)) is some(level) { @place(step, level) }
-  }
 }
 
 // Irons out a shaky hand, by moving each level toward its neighbors.
