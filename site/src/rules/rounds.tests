@@ -1,5 +1,15 @@
 import codec
 import sha256
+import ./pen { Point }
+
+// A perfect tracing on a phone's chart, whose pixels are 60 mm tall.
+fn in_whole_pixels(traced: curve.Curve) -> curve.Curve {
+  path = List.filled_by(49, step => {
+    Point { time: curve.time_of(step), level: (traced.levels[step] + 30) / 60 * 60 }
+  })
+
+  Sketch().with_stroke(path, 60).curve()
+}
 
 test "every tower can be built, fits its picture, and has a curve that earns three stars" {
   set_time_limit(120s)
@@ -13,6 +23,7 @@ test "every tower can be built, fits its picture, and has a curve that earns thr
 
     traced = curve.traced_by(real)
     expect score.stars_earned(traced, traced) == 3
+    expect score.stars_earned(in_whole_pixels(traced), traced) == 3
     expect score.stars_earned(Sketch().curve(), traced) == 0
   }
 }

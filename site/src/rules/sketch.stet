@@ -1,6 +1,7 @@
 // A sketch is what the student has drawn so far. Straight lines bridge whatever they've left out.
 import ./curve { Curve, Step, step_count, step_length, time_of }
 import ./pen { Point }
+import ./stairs { Pixel, Readings }
 import ./tank { Level }
 
 // The two ends are given, and can't be moved.
@@ -71,12 +72,14 @@ pub fn Sketch.place(edit self, step: Int, level: Int) {
 
 // The path is where the pen went between touching down and lifting. If it stayed within a step of
 // where it began, that's a tap, which places one point.
-pub fn Sketch.add_stroke(edit self, path: [Point]) {
+pub fn Sketch.add_stroke(edit self, path: [Point], pixel: Pixel) {
   claim never panics
   claim if not is_tap(path) {
     every step in 1..step_count {
       if pen.level_left_by(path, time_of(step)) is some(level) {
-        @levels[step] == level.clamp(0, tank.height)
+        @levels[step] == stairs.straightened(readings(path), pixel)[step]
+          and @levels[step] is some(placed)
+          and (placed - level.clamp(0, tank.height)).abs() <= pixel
       } else {
         @levels[step] == old @levels[step]
       }
@@ -99,7 +102,7 @@ pub fn Sketch.add_stroke(edit self, path: [Point]) {
     return
   }
 
-  @draw_over(readings(path))
+  @draw_over(stairs.straightened(readings(path), pixel))
 }
 
 fn is_tap(path: [Point]) -> Bool {
@@ -107,7 +110,7 @@ fn is_tap(path: [Point]) -> Bool {
 }
 
 // The level that a path gives to each step that it passes, along with the two that are given.
-fn readings(path: [Point]) -> List<Level?> {
+fn readings(path: [Point]) -> Readings {
   List.filled_by(step_count + 1, step => reading(path, step))
 }
 
@@ -117,22 +120,32 @@ fn reading(path: [Point], step: Step) -> Level? {
   (try pen.last_crossing(path, time_of(step))).clamp(0, tank.height)
 }
 
-fn Sketch.draw_over(edit self, drawn: [Level?]) {
+fn Sketch.draw_over(edit self, drawn: Readings) {
+  claim every step in 1..step_count {
+    @levels[step] == if drawn[step] is none { old @levels[step] } else { drawn[step] }
+  }
+
   for step in 1..step_count {
     if drawn[step] is some(level) { @place(step, level) }
   }
 }
 
-pub fn Sketch.with_stroke(self, path: [Point]) -> Sketch {
+pub fn Sketch.with_stroke(self, path: [Point], pixel: Pixel) -> Sketch {
   var changed = self
-  changed.add_stroke(path)
+  changed.add_stroke(path, pixel)
   changed
 }
 
 // An extra point anywhere along a stroke's lines changes nothing, and so nor do any number of them.
-pub proof fn speed_changes_nothing(sketch: Sketch, slow: [Point], quick: [Point], extra: Int) {
+pub proof fn speed_changes_nothing(
+  sketch: Sketch,
+  slow: [Point],
+  quick: [Point],
+  extra: Int,
+  pixel: Pixel,
+) {
   require pen.has_extra_point(slow, quick, extra)
-  claim sketch.with_stroke(slow) == sketch.with_stroke(quick)
+  claim sketch.with_stroke(slow, pixel) == sketch.with_stroke(quick, pixel)
 
   prove is_tap(slow) == is_tap(quick)
   prove every step in 0..=step_count { reading(slow, step) == reading(quick, step) } by {

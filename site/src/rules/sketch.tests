@@ -4,11 +4,7 @@ fn path(corners: [(Int, Int)]) -> List<Point> {
   corners.map(((time, level)) => Point { time, level })
 }
 
-fn stroked(points: [Point]) -> Sketch {
-  var sketch = Sketch()
-  sketch.add_stroke(points)
-  sketch
-}
+fn stroked(points: [Point]) -> Sketch { Sketch().with_stroke(points, 32) }
 
 fn levels_at(sketch: Sketch, steps: [Int]) -> List<Int> {
   steps.map(step => sketch.curve().levels[step])

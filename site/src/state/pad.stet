@@ -3,13 +3,14 @@ import extra/undo
 import ../rules/pen { Point }
 import ../rules/rounds { Round }
 import ../rules/sketch { Sketch }
+import ../rules/stairs { Pixel }
 import ./game
 import ./race
 
 data Sheet { sketch: Sketch = Sketch(), history: undo.History<Sketch> = undo.History<Sketch>.new() }
 
 // Only the pointer that began a stroke can add to it, so a second finger does no harm.
-data Stroke { pointer: Int, path: List<Point> }
+data Stroke { pointer: Int, pixel: Pixel, path: List<Point> }
 
 var sheets = Round.all.map(_ => Sheet {})
 var stroke: Stroke? = none
@@ -26,12 +27,12 @@ pub live can_undo = @is_open and @sheets[@page].history.can_undo()
 pub live can_redo = @is_open and @sheets[@page].history.can_redo()
 
 fn with_stroke(take sketch: Sketch, added: Stroke?) -> Sketch {
-  if added is some(it) { sketch.add_stroke(it.path) }
+  if added is some(it) { sketch.add_stroke(it.path, it.pixel) }
   sketch
 }
 
-pub fn touch_down(pointer: Int, point: Point) {
-  if @is_open and @stroke is none { @stroke = Stroke { pointer, path: [point] } }
+pub fn touch_down(pointer: Int, point: Point, pixel: Pixel) {
+  if @is_open and @stroke is none { @stroke = Stroke { pointer, pixel, path: [point] } }
 }
 
 pub fn move(pointer: Int, point: Point) {
@@ -49,7 +50,7 @@ pub fn cancel(pointer: Int) {
 
 pub fn finish_stroke() {
   finished = @stroke.take() else return
-  change(sketch => sketch.add_stroke(finished.path))
+  change(sketch => sketch.add_stroke(finished.path, finished.pixel))
 }
 
 // A button that's let go in another window may never be reported.

@@ -17,6 +17,12 @@ fn point_of(event: PointerEvent) -> Point {
   scale.point_at(event.x * chart_width / event.width, event.y * picture_height / event.height)
 }
 
+fn touch_down(event: PointerEvent) {
+  if event.button == 0 {
+    pad.touch_down(event.id, point_of(event), scale.pixel_at(event.height))
+  }
+}
+
 // The arrows move by twenty minutes or a quarter of a meter, and by less with Shift.
 fn press_key(event: KeyEvent) {
   if event.ctrl or event.alt or event.meta { return }
@@ -48,7 +54,7 @@ pub view Chart() {
     on.keydown={press_key(event)}
     on.blur={tip.put_away()}
     on.pointerleave={tip.put_away()}
-    on.pointerdown={if event.button == 0 { pad.touch_down(event.id, point_of(event)) }}
+    on.pointerdown={touch_down(event)}
     on.pointermove={
       pad.move(event.id, point_of(event))
       tip.point_at(point_of(event))

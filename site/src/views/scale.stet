@@ -3,6 +3,8 @@
 
 import ../rules/morning
 import ../rules/pen { Point }
+import ../rules/stairs { Pixel }
+import ../rules/tank
 
 pub const picture_height = 540.0
 pub const pixels_per_meter = 32.0
@@ -26,6 +28,15 @@ pub fn point_at(x: F64, y: F64) -> Point {
 }
 
 fn coordinate(exact: F64) -> pen.Coordinate { exact.round().to_int_clamped(-pen.reach, pen.reach) }
+
+// The millimeters in a pixel, when the chart is shown `height` pixels tall. That's the chart's own
+// pixel or the screen's, whichever is larger.
+pub fn pixel_at(height: F64) -> Pixel {
+  shrinking = max(picture_height / height, 1.0)
+  (shrinking * 1000.0 / pixels_per_meter).ceil().to_int_clamped(1, tank.height)
+}
+
+expect [270.0, 540.0, 700.0].map(height => pixel_at(height)) == [63, 32, 32]
 
 // The points of a polyline or a polygon, as SVG writes them.
 pub fn points_text(points: [(F64, F64)]) -> Text {

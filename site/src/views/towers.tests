@@ -1,5 +1,5 @@
 import test_tabs { BrowserTab, css, open_tab }
-import ../steps { draw, number_in, open_barrel, points_of, race_to_the_end, y_at }
+import ../steps { chart, draw, number_in, open_barrel, points_of, race_to_the_end, y_at }
 
 with test_tabs
 
@@ -37,6 +37,22 @@ test "a curve that stays flat gets no tower, until it's mended" {
   expect tab.count(css(".yours .wall")) == 0 and tab.is_visible("Can't be built")
   draw(tab, [(7.0, 6.0), (8.0, 5.0)])
   expect tab.count(css(".yours .wall")) == 1 and not tab.is_visible("Can't be built")
+}
+
+test "a gentle slope gets the same tower when a slow mouse reports it in whole pixels" {
+  tab = open_tab("/?round=1&tower=494")
+  tab.point_at(chart(), 44.0, 56.0)
+  tab.pointer_down()
+  stride = each(144, 4)
+  for x in stride..=144 by stride {
+    tab.point_at(chart(), F64(44 + x), (56.0 + F64(x) * 10.0 / 144.0).round())
+  }
+
+  tab.point_at(chart(), 620.0, 440.0)
+  tab.pointer_up()
+  race_to_the_end(tab)
+  expect tab.count(css(".impossible")) == 0 and tab.count(css(".yours .wall")) == 1
+  expect tab.texts(css(".points")) == ["24"] and tab.texts(css(".too-wide")) == ["↔ 20 m wide!"]
 }
 
 test "a tower that's too wide for its picture says how wide it is" {

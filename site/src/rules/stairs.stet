@@ -1,0 +1,167 @@
+// A mouse may report whole pixels. A gentle slope that's drawn slowly then arrives as stairs, whose
+// flat treads would be called impossible. This puts the slope back.
+import ./curve { Step, step_count }
+import ./tank { Level }
+
+// How many millimeters of level one pixel covers.
+pub type Pixel = Int where 1 <= it <= tank.height
+
+// A level for each step that a stroke passed.
+pub type Readings = List<Level?> where it.size == step_count + 1
+
+pub fn fall_after(levels: Readings, step: Int) -> Int? {
+  if not (0 <= step < step_count) { return none }
+  (try levels[step]) - (try levels[step + 1])
+}
+
+pub fn straightened(drawn: Readings, pixel: Pixel) -> Readings {
+  claim never panics
+  claim is_faithful(result, drawn, pixel)
+  claim if not has_flat_step(drawn) { result == drawn }
+  claim keeps_ledges(result, drawn, pixel)
+
+  var levels: Readings = drawn
+  for step in 0..step_count {
+    invariant is_faithful(levels, drawn, pixel) and keeps_ledges(levels, drawn, pixel)
+    invariant has_flat_step(drawn) or levels == drawn
+
+    if fall_after(levels, step) != 0 { continue }
+    ramp = longest_ramp(levels, drawn, step, pixel) else continue
+    proof ramp_keeps_ledges(ramp, levels, drawn, pixel)
+    levels = ramp.laid_on(levels)
+  }
+
+  levels
+}
+
+pub spec fn has_flat_step(levels: Readings) -> Bool {
+  any step in 0..step_count { fall_after(levels, step) == 0 }
+}
+
+// No level has moved by more than a pixel, each fall still falls, and each rise is just as it was.
+pub spec fn is_faithful(levels: Readings, drawn: Readings, pixel: Pixel) -> Bool {
+  (every step in 0..=step_count {
+    if levels[step] is some(level) {
+      is_near(drawn[step], level, pixel)
+    } else {
+      drawn[step] is none
+    }
+  })
+    and (every step in 0..step_count {
+      if fall_after(drawn, step) is some(was) and fall_after(levels, step) is some(now) {
+        if was < 0 { now == was } else { now >= min(was, 1) }
+      }
+    })
+}
+
+// A flat stretch with no gentle fall on either side was meant to be flat, and is left so.
+pub spec fn keeps_ledges(levels: Readings, drawn: Readings, pixel: Pixel) -> Bool {
+  every until in 0..=step_count {
+    every from in 0..until {
+      if is_ledge(drawn, from, until, pixel) {
+        every step in from..=until { levels[step] == drawn[step] }
+      }
+    }
+  }
+}
+
+spec fn is_ledge(drawn: Readings, from: Step, until: Step, pixel: Pixel) -> Bool {
+  (every step in from..=until { drawn[step] == drawn[from] })
+    and not is_gentle(fall_after(drawn, from - 1), pixel)
+    and not is_gentle(fall_after(drawn, until), pixel)
+}
+
+spec fn is_gentle(fall: Int?, pixel: Pixel) -> Bool {
+  fall is some(size) and 0 <= size <= 3 * pixel
+}
+
+fn is_near(reading: Level?, level: Level, pixel: Pixel) -> Bool {
+  reading is some(drawn) and (drawn - level).abs() <= pixel
+}
+
+// A straight line that's steep enough to fall at every step.
+data Ramp { from: Step, until: Step, top: Level, bottom: Level }
+  where 0 < until - from <= top - bottom
+
+fn Ramp.level_at(self, step: Step) -> Level {
+  require @from <= step <= @until
+
+  @bottom + (@top - @bottom) * (@until - step) / (@until - @from)
+}
+
+spec fn Ramp.rests_on(self, levels: Readings) -> Bool {
+  levels[@from] == @top and levels[@until] == @bottom
+}
+
+fn Ramp.laid_on(self, levels: Readings) -> Readings {
+  List.filled_by(step_count + 1, step => {
+    if @from <= step <= @until { some(@level_at(step)) } else { levels[step] }
+  })
+}
+
+// The longest ramp over a flat step that whole pixels could have turned into these stairs.
+fn longest_ramp(levels: Readings, drawn: Readings, flat: Step, pixel: Pixel) -> Ramp? {
+  claim never panics
+  claim if result is some(ramp) { ramp.fits(levels, drawn, pixel) and ramp.rests_on(levels) }
+
+  for length in reverse 2..=step_count {
+    for from in max(flat + 1 - length, 0)..=min(flat, step_count - length) {
+      (some(top), some(bottom)) = (levels[from], levels[from + length]) else continue
+      if top - bottom < length { continue }
+      ramp = Ramp { from, until: from + length, top, bottom }
+      if ramp.fits(levels, drawn, pixel) and ramp.spans_stairs(levels, pixel) { return ramp }
+    }
+  }
+
+  none
+}
+
+// A line that fell by more than a pixel a step wouldn't have left a flat one. Ramps can overlap, so
+// each is held to what was drawn, and not to the one before it.
+fn Ramp.fits(self, levels: Readings, drawn: Readings, pixel: Pixel) -> Bool {
+  @top - @bottom <= pixel * (@until - @from)
+    and (every step in @from..@until {
+      is_near(drawn[step], @level_at(step), pixel)
+        and fall_after(levels, step) is some(fall)
+        and fall >= 0
+    })
+}
+
+// One tread and a sliver of a fall may be just the corner of a flat stretch.
+fn Ramp.spans_stairs(self, levels: Readings, pixel: Pixel) -> Bool {
+  @top - @bottom > pixel or (fall_after(levels, @from) == 0 and fall_after(levels, @until - 1) == 0)
+}
+
+proof fn ramp_keeps_ledges(ramp: Ramp, levels: Readings, drawn: Readings, pixel: Pixel) {
+  require ramp.fits(levels, drawn, pixel) and ramp.rests_on(levels)
+  require is_faithful(levels, drawn, pixel) and keeps_ledges(levels, drawn, pixel)
+  claim keeps_ledges(ramp.laid_on(levels), drawn, pixel)
+
+  // A ramp covers only gentle steps, so it can't cross a ledge's end. Nor can it lie within one.
+  prove every step in ramp.from..ramp.until { is_gentle(fall_after(drawn, step), pixel) } by {
+    ramp_is_gentle(ramp, step, pixel)
+    prove is_near(drawn[step], ramp.level_at(step), pixel)
+    prove is_near(drawn[step + 1], ramp.level_at(step + 1), pixel)
+  }
+
+  prove every until in 0..=step_count {
+    every from in 0..until {
+      if is_ledge(drawn, from, until, pixel) { ramp.until <= from or until <= ramp.from }
+    }
+  } by {
+    prove not (ramp.from <= from - 1 < ramp.until)
+    prove not (ramp.from <= until < ramp.until)
+    prove every step in from..=until { levels[step] == drawn[from] }
+  }
+
+  prove ramp.level_at(ramp.from) == ramp.top and ramp.level_at(ramp.until) == ramp.bottom
+  prove every step in 0..=step_count {
+    ramp.from < step < ramp.until or ramp.laid_on(levels)[step] == levels[step]
+  }
+}
+
+proof fn ramp_is_gentle(ramp: Ramp, step: Step, pixel: Pixel) {
+  require ramp.from <= step < ramp.until
+    and ramp.top - ramp.bottom <= pixel * (ramp.until - ramp.from)
+  claim 0 < ramp.level_at(step) - ramp.level_at(step + 1) <= pixel
+}
