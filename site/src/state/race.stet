@@ -1,9 +1,7 @@
 // The race, in which the morning plays out against the student's curve.
 import storage
-import ../rules/curve { Curve }
 import ../rules/morning { Second }
 import ../rules/progress { Progress }
-import ../rules/rounds { Round }
 import ../rules/score { Span }
 import ./game
 import ./pad
@@ -12,25 +10,13 @@ import ./pad
 const building_time = 1s
 const seconds_per_ms = 1.44
 
-pub type Phase = sketching | racing | reviewing
-
-// The curve that was first raced on each round's tower, before the answer had been seen.
-var entries: List<Curve?> = Round.all.map(_ => none)
-
 live slot = storage.slot("progress", Progress {})
 pub live bests = @slot.value
 
 pub var time: Second = 0
 
-pub live entry = @entries[Int(game.round)]
-
-pub live phase: Phase = if play.running {
-  :racing
-} else if @entry is none {
-  :sketching
-} else {
-  :reviewing
-}
+pub live entry = game.attempt.entry
+pub live phase = game.attempt.phase()
 
 // The part of the sketch that has the most to teach, once the answer can be seen.
 pub live lesson: Span? = if @phase == :reviewing
@@ -42,10 +28,8 @@ pub live lesson: Span? = if @phase == :reviewing
 }
 
 pub fn start() {
-  pad.finish_stroke()
-  if @phase == :racing or pad.drawing.is_blank() { return }
-  if @entry is none { @entries[Int(game.round)] = pad.sketched }
-  play()
+  game.update(it => it.start_race())
+  if @phase == :racing { play() }
 }
 
 action play() {
@@ -63,6 +47,12 @@ action play() {
     last_frame = now
   }
 
+  cross_the_line()
+}
+
+fn cross_the_line() {
+  @time = morning.length
+  game.update(it => it.end_race())
   record_entry()
 }
 
@@ -75,10 +65,9 @@ fn record_entry() {
 
 // A race that's cut short still counts.
 pub fn finish() {
-  if not play.running { return }
+  if @phase != :racing { return }
   play.stop()
-  @time = morning.length
-  record_entry()
+  cross_the_line()
 }
 
 // Sets the clock for a tower that has just come into view.
@@ -88,9 +77,4 @@ pub fn reset_clock() {
 
 pub fn wind_to(minute: Int) {
   if @phase == :reviewing { @time = (minute * 60).clamp(0, morning.length) }
-}
-
-pub fn start_afresh() {
-  @entries[Int(game.round)] = none
-  reset_clock()
 }

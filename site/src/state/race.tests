@@ -1,6 +1,7 @@
 import test_tabs { BrowserTab, becomes_true, css, wait }
 import ../steps {
-  draw, hourly_levels, number_in, open_barrel, points_of, race_to_the_end, round_tab, x_at, y_at,
+  aim, draw, hourly_levels, number_in, open_barrel, points_of, race_to_the_end, round_tab, x_at,
+  y_at,
 }
 
 with test_tabs
@@ -61,6 +62,32 @@ test "a curve can't be changed while it's racing" {
   draw(tab, [(7.0, 10.0)])
   expect hourly_levels(tab) == [8.0, 4.0, 2.0]
   expect ["Undo", "Smooth", "Clear"].all(label => tab.is_disabled(label))
+}
+
+test "a stroke that's under way as the race starts counts so far, and no further" {
+  tab = open_barrel()
+  draw(tab, [(7.0, 10.0)])
+  aim(tab, 8.0, 4.0)
+  tab.pointer_down()
+  tab.press_in("Race!", "enter")
+  aim(tab, 9.0, 9.0)
+  tab.pointer_up()
+  expect hourly_levels(tab) == [10.0, 4.0, 2.0]
+  tab.click("Skip")
+  expect tab.texts(css(".points, .practice")) == ["100"]
+}
+
+test "a round that's left in mid-race has its result waiting, and the next race still runs" {
+  tab = open_barrel()
+  draw(tab, [(8.0, 6.0)])
+  tab.click("Race!")
+  tab.click(round_tab("Oddball"))
+  tab.click(round_tab("Breakfast rush"))
+  expect tab.texts(css(".points")) == ["39"] and ledger(tab)[0] == "10:00"
+  draw(tab, [(7.0, 10.0), (8.0, 4.0)])
+  tab.click("Replay")
+  expect ledger(tab)[0] == "6:00"
+  expect becomes_true(12s, () => tab.texts(css(".points, .practice")) == ["39", "Practice: 100"])
 }
 
 test "clearing the sketch after a race leaves just the real level" {
