@@ -45,3 +45,9 @@ test "each impossible stretch is found whole, and rises if any of it does" {
 test "a fall of one millimeter is possible, in a very wide tank" {
   expect build(diagonal(except: [(1, 11_999)]), mushroom()).surface_at(12_000).area == 2500.0
 }
+
+test "a sketched tower keeps to its curve between the five-minute points too" {
+  sketched = traced_by(mushroom())
+  built = build(sketched, rushed_barrel())
+  for time in 0..=morning.length by 6 { expect built.level_at(time) == sketched.level_at(time) }
+}

@@ -27,6 +27,8 @@ pub type TowerNumber = Int where 1 <= it <= last_tower_number
 
 // The same round and number always give the same tower, so that a class can share one.
 pub fn Round.tower(self, number: TowerNumber) -> Tower {
+  claim score.stars_earned(Sketch().curve(), curve.traced_by(result)) == 0
+
   var rng = random.stream(number, Int(self))
   loop {
     candidate = @blueprint(edit rng).build()

@@ -120,3 +120,29 @@ test "the axes' labels stand at their own levels and hours" {
   expect tab.attribute(css(".meters", text: "4"), "y")?.to_float() == y_at(4.0)
   expect tab.attribute(css(".hour", text: "7:00"), "x")?.to_float() == x_at(7.0)
 }
+
+test "in a small window, stairs of the screen's larger pixels are read as a slope too" {
+  tab = open_barrel()
+  tab.resize(800, 700)
+  pixel = 540.0 / tab.bounding_box(chart()).height
+  expect pixel > 1.5
+  tread = each(4, 22)
+  aim(tab, 6.0, 12.0)
+  tab.pointer_down()
+  for i in 1..=24 {
+    tab.point_at(chart(), 44.0 + F64(i) * 6.0, 56.0 + F64(i / tread) * pixel)
+  }
+
+  tab.pointer_up()
+  expect tab.count(css(".sketched")) == 1 and tab.count(css(".impossible")) == 0
+}
+
+test "each impossible stretch gets a mark of its own" {
+  tab = open_barrel()
+  for corner in [(6.5, 9.0), (7.0, 9.0), (8.0, 3.0), (9.0, 5.0)] { draw(tab, [corner]) }
+  marks = [(6.5, 72), (8.0, 144)].map(((hour, width)) => {
+    tab.count(css(".impossible rect[x='{x_at(hour)}'][width='{width}']"))
+  })
+
+  expect marks == [1, 1] and tab.count(css(".impossible")) == 2
+}

@@ -100,3 +100,24 @@ test "in a hollow tower, the lesson is about the ring of water" {
   race_to_the_end(tab)
   expect remark(tab).contains("from 6:00 to 6:20. The ring of water is thinner")
 }
+
+test "the lesson says which way the tank differs from the sketch" {
+  // The barrel falls 2 m in its last hour, and the hollow tower less than that.
+  (address, corners, expected) = each(
+    (
+      "/?round=5&tower=1",
+      [(7.0, 10.0), (8.0, 4.0), (9.0 + 2.0 / 3.0, 0.1)],
+      "The tank is narrower",
+    ),
+    (
+      "/?round=7&tower=2",
+      [(7.0, 7.0), (8.0, 6.0), (9.0 + 2.0 / 3.0, 5.0)],
+      "The ring of water is broader",
+    ),
+  )
+
+  tab = open_tab(address)
+  draw(tab, corners)
+  race_to_the_end(tab)
+  expect remark(tab).contains("from 9:40 to 10:00. {expected}")
+}

@@ -15,4 +15,8 @@ test "the numbers are offered only after the race, and give every twenty minutes
     "10:00 280,800 0 0.00 m 0.00 m",
   ]
   expect rows[6] == "8:00 187,200 93,600 4.00 m 6.00 m"
+  tab.click("Close")
+  tab.click("Clear")
+  tab.click("Numbers")
+  expect tab.texts(css("tbody tr"))[6] == "8:00 187,200 93,600 4.00 m –"
 }
