@@ -86,11 +86,12 @@ pub fn Curve.impossible_stretches(self) -> List<Stretch> {
 
   var stretches = List<Stretch>()
   for step in 0..step_count {
-    // So far, the stretches cover just the steps that don't fall.
+    // So far, the stretches cover every step that doesn't fall.
     invariant every done in 0..step { @falls_after(done) or stretches.any(it => it.covers(done)) }
+
+    // And they cover no step that does.
     invariant every stretch in stretches { @never_falls_in(stretch) }
     invariant every stretch in stretches { @is_named_rightly(stretch) and stretch.until <= step }
-    invariant every i in 1..stretches.size { stretches[i - 1].until < stretches[i].from }
 
     fault = @fault_after(step) else continue
     if stretches.last() is some(last) and last.until == step {

@@ -34,8 +34,6 @@ pub fn last_crossing(path: [Point], time: Int) -> Int? {
   claim result == level_left_by(path, time)
 
   for end in reverse 1..path.size {
-    invariant level_left_by(path, time) == level_left_by(path[..end], time)
-
     if crossing(path[end - 1], path[end], time) is some(level) { return level }
   }
 

@@ -40,13 +40,6 @@ pub proof fn gaps_are_bridged(sketch: Sketch, before: Step, step: Step, after: S
   spec part = time_of(step) - time_of(before)
   spec whole = time_of(after) - time_of(before)
   claim curve.is_on_line(levels[step], levels[before], levels[after], part, whole)
-
-  prove sketch.levels[..step].find_last_where(it => it is not none) == some(before)
-  prove sketch.levels[step..][after - step] is not none
-  prove sketch.levels[step..].find_where(it => it is not none) == some(after - step)
-  prove levels[step] == sketch.bridged_level(step)
-  prove pen.crossing(sketch.point(before), sketch.point(after), time_of(step)) == some(levels[step])
-  prove sketch.point(before).level == levels[before] and sketch.point(after).level == levels[after]
 }
 
 fn Sketch.bridged_level(self, step: Step) -> Level {
@@ -147,6 +140,7 @@ pub proof fn speed_changes_nothing(
   require pen.has_extra_point(slow, quick, extra)
   claim sketch.with_stroke(slow, pixel) == sketch.with_stroke(quick, pixel)
 
+  // The extra point is between two others, so it can't be the one that's furthest from the start.
   prove is_tap(slow) == is_tap(quick)
   prove every step in 0..=step_count { reading(slow, step) == reading(quick, step) } by {
     pen.slow_path_leaves_the_same(slow, quick, extra, time_of(step))

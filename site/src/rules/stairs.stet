@@ -22,9 +22,6 @@ pub fn straightened(drawn: Readings, pixel: Pixel) -> Readings {
 
   var levels: Readings = drawn
   for step in 0..step_count {
-    invariant is_faithful(levels, drawn, pixel) and keeps_ledges(levels, drawn, pixel)
-    invariant has_flat_step(drawn) or levels == drawn
-
     if fall_after(levels, step) != 0 { continue }
     ramp = longest_ramp(levels, drawn, step, pixel) else continue
     proof ramp_keeps_ledges(ramp, levels, drawn, pixel)
@@ -142,21 +139,6 @@ proof fn ramp_keeps_ledges(ramp: Ramp, levels: Readings, drawn: Readings, pixel:
     ramp_is_gentle(ramp, step, pixel)
     prove is_near(drawn[step], ramp.level_at(step), pixel)
     prove is_near(drawn[step + 1], ramp.level_at(step + 1), pixel)
-  }
-
-  prove every until in 0..=step_count {
-    every from in 0..until {
-      if is_ledge(drawn, from, until, pixel) { ramp.until <= from or until <= ramp.from }
-    }
-  } by {
-    prove not (ramp.from <= from - 1 < ramp.until)
-    prove not (ramp.from <= until < ramp.until)
-    prove every step in from..=until { levels[step] == drawn[from] }
-  }
-
-  prove ramp.level_at(ramp.from) == ramp.top and ramp.level_at(ramp.until) == ramp.bottom
-  prove every step in 0..=step_count {
-    ramp.from < step < ramp.until or ramp.laid_on(levels)[step] == levels[step]
   }
 }
 

@@ -68,6 +68,7 @@ pub proof fn level_never_rises(tower: Tower, earlier: Second, later: Second) {
   require earlier <= later
   claim tower.level_at(later) <= tower.level_at(earlier)
 
+  // Less water is left later, and less water never stands higher.
   morning.water_only_leaves(tower.demand, earlier, later)
   tank.level_follows_water(
     tower.tank,
