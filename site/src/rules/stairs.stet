@@ -3,6 +3,8 @@
 import ./curve { Step, step_count }
 import ./tank { Level }
 
+part proofs/stairs
+
 // How many millimeters of level one pixel covers.
 pub type Pixel = Int where 1 <= it <= tank.height
 
@@ -19,12 +21,28 @@ pub fn straightened(drawn: Readings, pixel: Pixel) -> Readings {
   claim is_faithful(result, drawn, pixel)
   claim if not has_flat_step(drawn) { result == drawn }
   claim keeps_ledges(result, drawn, pixel)
+  claim every flight: Ramp {
+    if flight.is_lone_flight(drawn, pixel) { flight.falls_in(result) }
+  }
 
   var levels: Readings = drawn
   for step in 0..step_count {
+    invariant is_faithful(levels, drawn, pixel)
+    invariant every flight: Ramp {
+      if flight.is_lone_flight(drawn, pixel) { flight.is_done_before(step, levels, drawn) }
+    }
+
     if fall_after(levels, step) != 0 { continue }
     ramp = longest_ramp(levels, drawn, step, pixel) else continue
     proof ramp_keeps_ledges(ramp, levels, drawn, pixel)
+    prove every flight: Ramp {
+      if flight.is_lone_flight(drawn, pixel) {
+        flight.is_done_before(step + 1, ramp.laid_on(levels), drawn)
+      }
+    } by {
+      ramp_advances_flight(ramp, flight, step, levels, drawn, pixel)
+    }
+
     levels = ramp.laid_on(levels)
   }
 
@@ -68,6 +86,21 @@ spec fn is_ledge(drawn: Readings, from: Step, until: Step, pixel: Pixel) -> Bool
     and not is_gentle(fall_after(drawn, until), pixel)
 }
 
+// Stairs that keep within a pixel of this ramp, and have no other gentle fall on either side.
+spec fn Ramp.is_lone_flight(self, drawn: Readings, pixel: Pixel) -> Bool {
+  @suits(drawn, drawn, pixel)
+    and not is_gentle(fall_after(drawn, @from - 1), pixel)
+    and not is_gentle(fall_after(drawn, @until), pixel)
+}
+
+spec fn Ramp.suits(self, levels: Readings, drawn: Readings, pixel: Pixel) -> Bool {
+  @rests_on(levels) and @fits(levels, drawn, pixel) and @spans_stairs(levels, pixel)
+}
+
+spec fn Ramp.falls_in(self, levels: Readings) -> Bool {
+  every step in @from..@until { fall_after(levels, step) is some(fall) and fall > 0 }
+}
+
 spec fn is_gentle(fall: Int?, pixel: Pixel) -> Bool {
   fall is some(size) and 0 <= size <= 3 * pixel
 }
@@ -100,6 +133,12 @@ fn Ramp.laid_on(self, levels: Readings) -> Readings {
 fn longest_ramp(levels: Readings, drawn: Readings, flat: Step, pixel: Pixel) -> Ramp? {
   claim never panics
   claim if result is some(ramp) { ramp.fits(levels, drawn, pixel) and ramp.rests_on(levels) }
+  claim if result is some(ramp) { ramp.from <= flat < ramp.until }
+  claim every other: Ramp {
+    if other.from <= flat < other.until and other.suits(levels, drawn, pixel) {
+      result is some(ramp) and ramp.until - ramp.from >= other.until - other.from
+    }
+  }
 
   for length in reverse 2..=step_count {
     for from in max(flat + 1 - length, 0)..=min(flat, step_count - length) {
@@ -127,23 +166,4 @@ fn Ramp.fits(self, levels: Readings, drawn: Readings, pixel: Pixel) -> Bool {
 // One tread and a sliver of a fall may be just the corner of a flat stretch.
 fn Ramp.spans_stairs(self, levels: Readings, pixel: Pixel) -> Bool {
   @top - @bottom > pixel or (fall_after(levels, @from) == 0 and fall_after(levels, @until - 1) == 0)
-}
-
-proof fn ramp_keeps_ledges(ramp: Ramp, levels: Readings, drawn: Readings, pixel: Pixel) {
-  require ramp.fits(levels, drawn, pixel) and ramp.rests_on(levels)
-  require is_faithful(levels, drawn, pixel) and keeps_ledges(levels, drawn, pixel)
-  claim keeps_ledges(ramp.laid_on(levels), drawn, pixel)
-
-  // A ramp covers only gentle steps, so it can't cross a ledge's end. Nor can it lie within one.
-  prove every step in ramp.from..ramp.until { is_gentle(fall_after(drawn, step), pixel) } by {
-    ramp_is_gentle(ramp, step, pixel)
-    prove is_near(drawn[step], ramp.level_at(step), pixel)
-    prove is_near(drawn[step + 1], ramp.level_at(step + 1), pixel)
-  }
-}
-
-proof fn ramp_is_gentle(ramp: Ramp, step: Step, pixel: Pixel) {
-  require ramp.from <= step < ramp.until
-    and ramp.top - ramp.bottom <= pixel * (ramp.until - ramp.from)
-  claim 0 < ramp.level_at(step) - ramp.level_at(step + 1) <= pixel
 }
