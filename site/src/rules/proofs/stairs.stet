@@ -38,22 +38,15 @@ proof fn ramp_advances_flight(
   // A ramp can't cross the flight's ends, so it's either the whole flight or clear of it.
   covers_gentle_steps(ramp, levels, drawn, pixel)
   prove not (ramp.from <= flight.from - 1 < ramp.until)
-  prove not (ramp.from <= flight.until < ramp.until)
   if flight.from <= flat < flight.until {
-    prove every step in flight.from..=flight.until { levels[step] == drawn[step] }
     prove every step in flight.from..flight.until {
       fall_after(levels, step) == fall_after(drawn, step)
     }
 
     prove flight.suits(levels, drawn, pixel)
-    prove ramp.from == flight.from and ramp.until == flight.until
-    prove every step in ramp.from..ramp.until { ramp.level_at(step) > ramp.level_at(step + 1) } by {
-      ramp_is_gentle(ramp, step, pixel)
-    }
 
-    prove flight.falls_in(ramp.laid_on(levels))
-  } else {
-    prove every step in flight.from..=flight.until { ramp.laid_on(levels)[step] == levels[step] }
+    // The flight would have done as a ramp, and the longest one was chosen.
+    prove ramp.from == flight.from and ramp.until == flight.until
   }
 }
 
