@@ -86,9 +86,18 @@ spec fn is_ledge(drawn: Readings, from: Step, until: Step, pixel: Pixel) -> Bool
     and not is_gentle(fall_after(drawn, until), pixel)
 }
 
-// Stairs that keep within a pixel of this ramp, and have no other gentle fall on either side.
+// Stairs that keep within a pixel of this ramp, and have no other gentle fall on either side. This
+// doesn't ask the code which ramps it accepts, since the code could then accept none.
 spec fn Ramp.is_lone_flight(self, drawn: Readings, pixel: Pixel) -> Bool {
-  @suits(drawn, drawn, pixel)
+  @rests_on(drawn)
+    and @top - @bottom <= pixel * (@until - @from)
+    and (every step in @from..@until {
+      is_near(drawn[step], @level_at(step), pixel)
+        and fall_after(drawn, step) is some(fall)
+        and fall >= 0
+    })
+    and (@top - @bottom > pixel
+      or (fall_after(drawn, @from) == 0 and fall_after(drawn, @until - 1) == 0))
     and not is_gentle(fall_after(drawn, @from - 1), pixel)
     and not is_gentle(fall_after(drawn, @until), pixel)
 }
