@@ -64,6 +64,17 @@ test "a flat hour stays impossible when its corner is a pixel short of a step" {
   expect drawn.impossible_stretches() == [Stretch { from: 12, until: 23, fault: :flat }]
 }
 
+test "a flat hour stays impossible when both of its corners are cut, or rounded" {
+  corners = each(
+    [(0, 0), (145, 150), (287, 150), (576, 384)].list(),
+    [(0, 0), (132, 145), (144, 149), (156, 150), (276, 150), (288, 151), (576, 384)].list(),
+  )
+
+  for drawn in [drawn_quickly(corners), drawn_slowly(corners, 1)] {
+    expect drawn.impossible_stretches() == [Stretch { from: 13, until: 23, fault: :flat }]
+  }
+}
+
 // These two are the limits that README.md gives.
 test "a fall of one pixel in ten minutes can't be told from a flat step" {
   corners = [(0, 0), (144, 150), (168, 151), (576, 384)]
