@@ -69,22 +69,28 @@ pub spec fn is_faithful(levels: Readings, drawn: Readings, pixel: Pixel) -> Bool
     })
 }
 
-// A flat stretch with no gentle fall on either side was meant to be flat, and is left so.
+// A ledge was meant to be flat. It's left so, but for as many steps at each end as that corner has.
 pub spec fn keeps_ledges(levels: Readings, drawn: Readings, pixel: Pixel) -> Bool {
-  every until in 0..=step_count {
-    every from in 0..until {
-      if is_ledge(drawn, from, until, pixel) {
-        every step in from..=until { levels[step] == drawn[step] }
-      }
+  every ledge: Ledge {
+    if ledge.lies_in(drawn, pixel) and ledge.middle_from() < ledge.middle_until() {
+      every step in ledge.middle_from()..=ledge.middle_until() { levels[step] == drawn[step] }
     }
   }
 }
 
-spec fn is_ledge(drawn: Readings, from: Step, until: Step, pixel: Pixel) -> Bool {
-  (every step in from..=until { drawn[step] == drawn[from] })
-    and not is_gentle(fall_after(drawn, from - 1), pixel)
-    and not is_gentle(fall_after(drawn, until), pixel)
+// One flat stretch between steep steps, with a corner at each end that may be rounded. The first
+// corner runs from `start` to `from`, and the second from `until` to `end`.
+data Ledge { start: Step, from: Step, until: Step, end: Step } where start <= from < until <= end
+
+spec fn Ledge.lies_in(self, drawn: Readings, pixel: Pixel) -> Bool {
+  (every step in @from..=@until { drawn[step] == drawn[@from] })
+    and (every step in @start..@end { @from <= step < @until or fall_after(drawn, step) != 0 })
+    and not is_gentle(fall_after(drawn, @start - 1), pixel)
+    and not is_gentle(fall_after(drawn, @end), pixel)
 }
+
+spec fn Ledge.middle_from(self) -> Int { @from + (@from - @start) }
+spec fn Ledge.middle_until(self) -> Int { @until - (@end - @until) }
 
 // Stairs that keep within a pixel of this ramp, and have no other gentle fall on either side. This
 // doesn't ask the code which ramps it accepts, since the code could then accept none.

@@ -75,6 +75,39 @@ test "a flat hour stays impossible when both of its corners are cut, or rounded"
   }
 }
 
+type Start = Int where 72 <= it <= 240
+type Width = Int where 72 <= it <= 240
+type Depth = Int where 90 <= it <= 294
+type Rounding = Int where 0 <= it <= 24
+
+test "a flat half hour or more is marked, wherever it is and however its corners are rounded" (
+  left: Start,
+  width: Width,
+  depth: Depth,
+  rounding: Rounding,
+) {
+  // Each corner is a parabola that leaves the flat stretch at its end.
+  (slope_in, slope_out) = (F64(depth) / F64(left), F64(384 - depth) / F64(576 - left - width))
+  downs = List.filled_by(577, across => {
+    F64(depth)
+      - slope_in * eased(left - across, rounding)
+      + slope_out * eased(across - left - width, rounding)
+  })
+
+  middle = (left + width / 2) / 12
+  for reported in [downs, downs.map(down => down.round())] {
+    drawn = curve_through(List.filled_by(577, across => point_at(across, reported[across])))
+    expect drawn.impossible_stretches().any(it => it.covers(middle) and it.fault == :flat)
+  }
+}
+
+// How far a slope of 1 has got, `distance` past a corner that takes `rounding` to turn.
+fn eased(distance: Int, rounding: Int) -> F64 {
+  if distance <= 0 { return 0.0 }
+  if distance >= rounding { return F64(distance) - F64(rounding) / 2.0 }
+  F64(distance * distance) / F64(2 * rounding)
+}
+
 // These two are the limits that README.md gives.
 test "a fall of one pixel in ten minutes can't be told from a flat step" {
   corners = [(0, 0), (144, 150), (168, 151), (576, 384)]
