@@ -102,14 +102,22 @@ spec fn Ramp.is_lone_flight(self, drawn: Readings, pixel: Pixel) -> Bool {
         and fall_after(drawn, step) is some(fall)
         and fall >= 0
     })
-    and (@top - @bottom > pixel
+    and ((@top - @bottom > pixel and not @is_mostly_one_tread(drawn))
       or (fall_after(drawn, @from) == 0 and fall_after(drawn, @until - 1) == 0))
     and not is_gentle(fall_after(drawn, @from - 1), pixel)
     and not is_gentle(fall_after(drawn, @until), pixel)
 }
 
+spec fn Ramp.is_mostly_one_tread(self, drawn: Readings) -> Bool {
+  any last in @from..=@until {
+    any first in @from..last {
+      drawn[first] == drawn[last] and 2 * (last - first) > @until - @from
+    }
+  }
+}
+
 spec fn Ramp.suits(self, levels: Readings, drawn: Readings, pixel: Pixel) -> Bool {
-  @rests_on(levels) and @fits(levels, drawn, pixel) and @spans_stairs(levels, pixel)
+  @rests_on(levels) and @fits(levels, drawn, pixel) and @spans_stairs(drawn, pixel)
 }
 
 spec fn Ramp.falls_in(self, levels: Readings) -> Bool {
@@ -147,7 +155,7 @@ fn Ramp.laid_on(self, levels: Readings) -> Readings {
 // The longest ramp over a flat step that whole pixels could have turned into these stairs.
 fn longest_ramp(levels: Readings, drawn: Readings, flat: Step, pixel: Pixel) -> Ramp? {
   claim never panics
-  claim if result is some(ramp) { ramp.fits(levels, drawn, pixel) and ramp.rests_on(levels) }
+  claim if result is some(ramp) { ramp.suits(levels, drawn, pixel) }
   claim if result is some(ramp) { ramp.from <= flat < ramp.until }
   claim every other: Ramp {
     if other.from <= flat < other.until and other.suits(levels, drawn, pixel) {
@@ -160,7 +168,7 @@ fn longest_ramp(levels: Readings, drawn: Readings, flat: Step, pixel: Pixel) -> 
       (some(top), some(bottom)) = (levels[from], levels[from + length]) else continue
       if top - bottom < length { continue }
       ramp = Ramp { from, until: from + length, top, bottom }
-      if ramp.fits(levels, drawn, pixel) and ramp.spans_stairs(levels, pixel) { return ramp }
+      if ramp.fits(levels, drawn, pixel) and ramp.spans_stairs(drawn, pixel) { return ramp }
     }
   }
 
@@ -178,7 +186,13 @@ fn Ramp.fits(self, levels: Readings, drawn: Readings, pixel: Pixel) -> Bool {
     })
 }
 
-// One tread and a sliver of a fall may be just the corner of a flat stretch.
-fn Ramp.spans_stairs(self, levels: Readings, pixel: Pixel) -> Bool {
-  @top - @bottom > pixel or (fall_after(levels, @from) == 0 and fall_after(levels, @until - 1) == 0)
+// Stairs show two treads, or else one that's at most half of their length. A longer one is a flat
+// stretch, and the slivers of fall beside it are its corners.
+fn Ramp.spans_stairs(self, drawn: Readings, pixel: Pixel) -> Bool {
+  is_flat_at_both_ends = fall_after(drawn, @from) == 0 and fall_after(drawn, @until - 1) == 0
+  if is_flat_at_both_ends and drawn[@from] != drawn[@until] { return true }
+
+  too_long = (@until - @from) / 2 + 1
+  @top - @bottom > pixel
+    and (every step in @from..=@until - too_long { drawn[step] != drawn[step + too_long] })
 }

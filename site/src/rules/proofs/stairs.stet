@@ -1,12 +1,40 @@
 part of stairs
 
 proof fn ramp_keeps_ledges(ramp: Ramp, levels: Readings, drawn: Readings, pixel: Pixel) {
-  require ramp.fits(levels, drawn, pixel) and ramp.rests_on(levels)
+  require ramp.suits(levels, drawn, pixel)
   require is_faithful(levels, drawn, pixel) and keeps_ledges(levels, drawn, pixel)
   claim keeps_ledges(ramp.laid_on(levels), drawn, pixel)
 
-  // So it can't cross a ledge's end. Nor can it lie within one, since it falls.
+  prove every ledge: Ledge {
+    if ledge.lies_in(drawn, pixel) and ledge.middle_from() < ledge.middle_until() {
+      ramp.until <= ledge.middle_from() or ledge.middle_until() <= ramp.from
+    }
+  } by {
+    ramp_misses_middle(ramp, ledge, levels, drawn, pixel)
+  }
+}
+
+proof fn ramp_misses_middle(
+  ramp: Ramp,
+  ledge: Ledge,
+  levels: Readings,
+  drawn: Readings,
+  pixel: Pixel,
+) {
+  require ramp.suits(levels, drawn, pixel) and is_faithful(levels, drawn, pixel)
+  require ledge.lies_in(drawn, pixel) and ledge.middle_from() < ledge.middle_until()
+  claim ramp.until <= ledge.middle_from() or ledge.middle_until() <= ramp.from
+
+  // A ramp can't cross the steep steps, so the ledge is its only tread, and at most half of it.
   covers_gentle_steps(ramp, levels, drawn, pixel)
+  if ledge.middle_from() < ramp.until and ramp.from < ledge.middle_until() {
+    prove not (ramp.from <= ledge.start - 1 < ramp.until)
+    prove not (ramp.from <= ledge.end < ramp.until)
+    first = max(ramp.from, ledge.from)
+    too_long = (ramp.until - ramp.from) / 2 + 1
+    prove first + too_long <= min(ramp.until, ledge.until)
+    prove drawn[first] == drawn[first + too_long]
+  }
 }
 
 // Either the flight falls throughout, or it's untouched and its first flat step is still to come.
