@@ -146,3 +146,13 @@ test "each impossible stretch gets a mark of its own" {
 
   expect marks == [1, 1] and tab.count(css(".impossible")) == 2
 }
+
+test "on a small phone, the chart stays under the pen as the coach's words change" {
+  tab = open_barrel()
+  tab.resize(320, 568)
+  tab.scroll_by(css("h1"), 0.0, 5000.0)
+  aim(tab, 7.0, 10.0)
+  before = tab.bounding_box(chart())
+  tab.pointer_down()
+  expect tab.has_text(css(".coach"), "Some tower") and tab.bounding_box(chart()) == before
+}
