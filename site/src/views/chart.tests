@@ -1,6 +1,7 @@
 import test_tabs { css, open_tab }
 import ../steps {
-  aim, chart, draw, hourly_levels, number_in, open_barrel, points_of, round_tab, x_at, y_at,
+  aim, chart, draw, hourly_levels, number_in, open_barrel, points_of, race_to_the_end, round_tab,
+  x_at, y_at,
 }
 
 with test_tabs
@@ -155,4 +156,31 @@ test "on a small phone, the chart stays under the pen as the coach's words chang
   before = tab.bounding_box(chart())
   tab.pointer_down()
   expect tab.has_text(css(".coach"), "Some tower") and tab.bounding_box(chart()) == before
+}
+
+test "nothing that a stroke changes can move the chart, in any window, before or after the race" {
+  set_time_limit(120s)
+  (width, height) = each((320, 568), (360, 740), (430, 800), (700, 800), (800, 560), (1366, 600))
+  tab = open_barrel()
+  if each(false, true) {
+    draw(tab, [(8.0, 6.0)])
+    race_to_the_end(tab)
+  }
+
+  tab.resize(width, height)
+  tab.scroll_by(css("h1"), 0.0, 5000.0)
+  aim(tab, 7.0, 10.0)
+  before = tab.bounding_box(chart())
+  tab.pointer_down()
+
+  // On the way, the curve is wrong, impossible in one place and in two, and exactly right.
+  for (hour, meters) in [
+    (7.0, 10.0), (7.5, 11.0), (9.0, 0.0), (7.0, 10.0), (8.0, 4.0), (10.0, 0.0),
+  ] {
+    aim(tab, hour, meters)
+    expect tab.bounding_box(chart()) == before
+  }
+
+  tab.pointer_up()
+  expect hourly_levels(tab) == [10.0, 4.0, 2.0]
 }
