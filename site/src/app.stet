@@ -3,6 +3,7 @@ import widgets/toasts
 import ./rules/attempt { Attempt }
 import ./state/commands
 import ./state/game
+import ./state/pad
 import ./state/race
 import ./views/brief { Brief }
 import ./views/coach { Coach }
@@ -18,7 +19,16 @@ claim never uses Storage.set except [race.record_entry]
 claim never uses Attempt.new except [game.first_attempt, Attempt.change_tower]
 
 view Page() {
-  <main on.keydown={commands.press(event)}>
+  // The words under the chart change during a stroke. If that made the page shorter, the browser
+  // might scroll it back, and so move the chart under the pen.
+  var height_when_pressed = 0.0
+  live least_height = if pad.is_pen_down { @height_when_pressed } else { 0.0 }
+
+  <main
+    style.min-height="{@least_height}px"
+    on.pointerdown={@height_when_pressed = event.height}
+    on.keydown={commands.press(event)}
+  >
     <header>
       <h1>"Draw the Falling Level"</h1>
       <RoundTabs/>

@@ -60,6 +60,7 @@ pub fn Attempt.drawing(self) -> Sketch {
   if @stroke is some(it) { @sketch.with_stroke(it.path, it.pixel) } else { @sketch }
 }
 
+pub fn Attempt.is_pen_down(self) -> Bool { @stroke is not none }
 pub fn Attempt.can_undo(self) -> Bool { not @is_racing and @history.can_undo() }
 pub fn Attempt.can_redo(self) -> Bool { not @is_racing and @history.can_redo() }
 

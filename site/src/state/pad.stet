@@ -9,6 +9,7 @@ pub live sketched = @drawing.curve()
 pub live built = @sketched.tower_like(game.real)
 
 pub live is_open = game.attempt.phase() != :racing
+pub live is_pen_down = game.attempt.is_pen_down()
 pub live can_undo = game.attempt.can_undo()
 pub live can_redo = game.attempt.can_redo()
 

@@ -9,7 +9,7 @@
   box-shadow: 0 0 0 1px rgb(34 48 77 / 0.2), 0 6px 20px rgb(34 48 77 / 0.15);
 }
 
-.desk { display: grid; grid-template-rows: auto 1fr; container-type: inline-size }
+.desk { display: grid; grid-template: auto 1fr / minmax(0, 1fr); container-type: inline-size }
 
 /* On a phone the towers stand side by side, and the chart has the whole width below them. */
 @media (max-width: 760px) {

@@ -1,4 +1,5 @@
-.plot { display: grid; grid-template-rows: auto 1fr }
+/* A long reading mustn't widen the picture, which would grow taller and push the chart down. */
+.plot { display: grid; grid-template: auto 1fr / minmax(0, 1fr) }
 
 .scene {
   display: block;
