@@ -8,6 +8,7 @@ import functools
 import http.server
 import json
 import os
+import random
 import shutil
 import signal
 import subprocess
@@ -133,6 +134,12 @@ class Chart:
         return [round((440 - float(point.split(",")[1])) / 32, 1) for point in points.split()]
 
 
+def random_stroke(rng):
+    """From 6:00 to 9:40, with a corner at every twenty minutes."""
+    levels = [12] + [rng.randrange(1, 24) / 2 for _ in range(11)]
+    return [(6 + i / 3, meters) for i, meters in enumerate(levels)]
+
+
 class PointerTests(unittest.TestCase):
     def test_a_quick_stroke_keeps_its_bends(self):
         chart = Chart()
@@ -140,6 +147,22 @@ class PointerTests(unittest.TestCase):
         chart.drag_quickly([(6.5, 11), (7, 10), (7.5, 7), (8, 4), (9, 2), (10, 0)])
         chart.release((10, 0))
         self.assertEqual(chart.levels()[::12], [12, 10, 4, 2, 0])
+
+    def test_a_stroke_passes_through_its_corners_however_they_are_reported(self):
+        for seed in range(12):
+            with self.subTest(seed=seed):
+                rng, chart = random.Random(seed), Chart()
+                corners = random_stroke(rng)
+                chart.press(corners[0])
+
+                # The last corner may be reported only by the button's release.
+                unsent = corners[1:] if rng.random() < 0.5 else corners[1:-1]
+                while unsent:
+                    count = rng.randint(1, len(unsent))
+                    rng.choice([chart.drag_slowly, chart.drag_quickly])(unsent[:count])
+                    unsent = unsent[count:]
+                chart.release(corners[-1])
+                self.assertEqual(chart.levels()[:48:4], [meters for _, meters in corners])
 
 
 if __name__ == "__main__":
