@@ -148,6 +148,14 @@ class PointerTests(unittest.TestCase):
         chart.release((10, 0))
         self.assertEqual(chart.levels()[::12], [12, 10, 4, 2, 0])
 
+    def test_a_browser_that_lists_no_gathered_moves_can_still_draw(self):
+        chart = Chart()
+        browser.evaluate("delete PointerEvent.prototype.getCoalescedEvents")
+        chart.press((6, 12))
+        chart.drag_slowly([(7, 10), (8, 4)])
+        chart.release((8, 4))
+        self.assertEqual(chart.levels()[::12], [12, 10, 4, 2, 0])
+
     def test_a_stroke_passes_through_its_corners_however_they_are_reported(self):
         for seed in range(12):
             with self.subTest(seed=seed):

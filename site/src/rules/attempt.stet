@@ -68,8 +68,8 @@ pub fn Attempt.touch_down(edit self, pointer: Int, point: Point, pixel: Pixel) {
   if not @is_racing and @stroke is none { @stroke = Stroke { pointer, pixel, path: [point] } }
 }
 
-pub fn Attempt.move(edit self, pointer: Int, point: Point) {
-  if edit @stroke is some(stroke) and stroke.pointer == pointer { stroke.path.push(point) }
+pub fn Attempt.move(edit self, pointer: Int, path: [Point]) {
+  if edit @stroke is some(stroke) and stroke.pointer == pointer { stroke.path.extend(path) }
 }
 
 pub fn Attempt.lift(edit self, pointer: Int) {

@@ -17,7 +17,7 @@ pub fn touch_down(pointer: Int, point: Point, pixel: Pixel) {
   game.update(it => it.touch_down(pointer, point, pixel))
 }
 
-pub fn move(pointer: Int, point: Point) { game.update(it => it.move(pointer, point)) }
+pub fn move(pointer: Int, path: [Point]) { game.update(it => it.move(pointer, path)) }
 pub fn lift(pointer: Int) { game.update(it => it.lift(pointer)) }
 pub fn cancel(pointer: Int) { game.update(it => it.cancel(pointer)) }
 pub fn finish_stroke() { game.update(it => it.finish_stroke()) }

@@ -8,14 +8,10 @@ import ../state/race
 import ../state/tip
 import ./graph_paper { DemandStrip, GraphPaper }
 import ./ink { Ink }
+import ./pointer { path_of, point_of }
 import ./scale { brim_y, chart_width, picture_height, plot_left }
 import ./trace { Runners, Spotlight, Trace }
 import ./words { meters_text }
-
-// The event gives pixels on the screen, and the chart may be drawn at any size.
-fn point_of(event: PointerEvent) -> Point {
-  scale.point_at(event.x * chart_width / event.width, event.y * picture_height / event.height)
-}
 
 fn touch_down(event: PointerEvent) {
   if event.button == 0 {
@@ -56,10 +52,13 @@ pub view Chart() {
     on.pointerleave={tip.put_away()}
     on.pointerdown={touch_down(event)}
     on.pointermove={
-      pad.move(event.id, point_of(event))
+      pad.move(event.id, path_of(event))
       tip.point_at(point_of(event))
     }
-    on.pointerup={pad.lift(event.id)}
+    on.pointerup={
+      pad.move(event.id, [point_of(event)])
+      pad.lift(event.id)
+    }
     on.pointercancel={pad.cancel(event.id)}
   >
     <pattern id="hatching" width="8" height="8" patternUnits="userSpaceOnUse">
