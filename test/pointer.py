@@ -1,7 +1,8 @@
 #!/usr/bin/env python3
 """Draws on the built page in Chromium, in ways that a page test can't.
 
-A page test waits for the page after each move of the pointer. A real mouse doesn't.
+A page test waits for the page after each move of the pointer. A real mouse doesn't, and nor is its
+button's release always reported.
 """
 import fcntl
 import functools
@@ -98,7 +99,7 @@ class Chart:
             time.sleep(0.02)
         self.box = box
 
-    def mouse(self, action, corner, deliver):
+    def mouse(self, action, corner, deliver, is_held=True):
         hour, meters = corner
         scale = self.box["width"] / 640
         deliver(
@@ -106,15 +107,19 @@ class Chart:
             type=f"mouse{action}",
             x=self.box["x"] + (44 + (hour - 6) * 144) * scale,
             y=self.box["y"] + (440 - meters * 32) * scale,
-            button="left",
-            buttons=0 if action == "Released" else 1,
+            button="none" if action == "Moved" and not is_held else "left",
+            buttons=1 if is_held else 0,
         )
 
     def press(self, corner):
         self.mouse("Pressed", corner, browser.call)
 
     def release(self, corner):
-        self.mouse("Released", corner, browser.call)
+        self.mouse("Released", corner, browser.call, is_held=False)
+
+    def hover(self, corners):
+        for corner in corners:
+            self.mouse("Moved", corner, browser.call, is_held=False)
 
     def drag_slowly(self, corners):
         for corner in corners:
@@ -171,6 +176,12 @@ class PointerTests(unittest.TestCase):
                     unsent = unsent[count:]
                 chart.release(corners[-1])
                 self.assertEqual(chart.levels()[:48:4], [meters for _, meters in corners])
+
+    def test_a_click_whose_release_goes_to_a_menu_leaves_just_its_point(self):
+        chart = Chart()
+        chart.press((8, 4))
+        chart.hover([(8.5, 11), (9.5, 11)])
+        self.assertEqual(chart.levels()[::12], [12, 8, 4, 2, 0])
 
 
 if __name__ == "__main__":
