@@ -183,6 +183,23 @@ class PointerTests(unittest.TestCase):
         chart.hover([(8.5, 11), (9.5, 11)])
         self.assertEqual(chart.levels()[::12], [12, 8, 4, 2, 0])
 
+    def test_a_lost_release_changes_neither_its_stroke_nor_the_next(self):
+        def sketch(seed, is_release_heard):
+            rng, chart = random.Random(seed), Chart()
+            for _ in range(2):
+                corners = random_stroke(rng)[rng.randrange(1, 11) :][: rng.randint(1, 6)]
+                chart.hover(corners[:1])
+                chart.press(corners[0])
+                chart.drag_slowly(corners[1:])
+                if is_release_heard:
+                    chart.release(corners[-1])
+                chart.hover(rng.sample(random_stroke(rng), 3))
+            return chart.levels()
+
+        for seed in range(6):
+            with self.subTest(seed=seed):
+                self.assertEqual(sketch(seed, False), sketch(seed, True))
+
 
 if __name__ == "__main__":
     unittest.main()
