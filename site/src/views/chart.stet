@@ -8,7 +8,7 @@ import ../state/race
 import ../state/tip
 import ./graph_paper { DemandStrip, GraphPaper }
 import ./ink { Ink }
-import ./pointer { path_of, point_of }
+import ./pointer { is_pressed, path_of, point_of }
 import ./scale { brim_y, chart_width, picture_height, plot_left }
 import ./trace { Runners, Spotlight, Trace }
 import ./words { meters_text }
@@ -17,6 +17,18 @@ fn touch_down(event: PointerEvent) {
   if event.button == 0 {
     pad.touch_down(event.id, point_of(event), scale.pixel_at(event.height))
   }
+}
+
+// A release may never be reported, as when a context menu takes it. The stroke then ends where the
+// button was last known to be down.
+fn move(event: PointerEvent) {
+  if is_pressed(event) { pad.move(event.id, path_of(event)) } else { pad.lift(event.id) }
+  tip.point_at(point_of(event))
+}
+
+fn lift(event: PointerEvent) {
+  pad.move(event.id, [point_of(event)])
+  pad.lift(event.id)
 }
 
 // The arrows move by twenty minutes or a quarter of a meter, and by less with Shift.
@@ -51,14 +63,8 @@ pub view Chart() {
     on.blur={tip.put_away()}
     on.pointerleave={tip.put_away()}
     on.pointerdown={touch_down(event)}
-    on.pointermove={
-      pad.move(event.id, path_of(event))
-      tip.point_at(point_of(event))
-    }
-    on.pointerup={
-      pad.move(event.id, [point_of(event)])
-      pad.lift(event.id)
-    }
+    on.pointermove={move(event)}
+    on.pointerup={lift(event)}
     on.pointercancel={pad.cancel(event.id)}
   >
     <pattern id="hatching" width="8" height="8" patternUnits="userSpaceOnUse">

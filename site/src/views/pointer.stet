@@ -15,8 +15,14 @@ pub fn path_of(event: PointerEvent) -> List<Point> {
 
 // An old browser doesn't list them, and nor does any for a page that's served by plain http.
 fn gathered_moves(event: PointerEvent) -> List<browser.PointerEvent> {
-  native = browser.event_of(event.handle)?.as<browser.PointerEvent>() else return []
-  native.get_coalesced_events() catch _ { [] }
+  native(event).get_coalesced_events() catch _ { [] }
+}
+
+// Whether the main button is down, or a stylus or a finger is on the screen.
+pub fn is_pressed(event: PointerEvent) -> Bool { event.touch or (native(event).buttons & 1) == 1 }
+
+fn native(event: PointerEvent) -> browser.PointerEvent {
+  browser.event_of(event.handle)?.as<browser.PointerEvent>() else panic("a handler is running")
 }
 
 // The event gives pixels on the screen, and the chart may be drawn at any size.
