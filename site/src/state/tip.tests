@@ -1,5 +1,5 @@
 import test_tabs { css, open_tab }
-import ../steps { aim, chart, hourly_levels, number_in, open_barrel, y_at }
+import ../steps { aim, chart, draw, hourly_levels, number_in, open_barrel, y_at }
 
 with test_tabs
 
@@ -29,6 +29,13 @@ test "the true curve can be drawn with the keys alone" {
   tab.press_in("Race!", "enter")
   tab.press("enter")
   expect tab.texts(css(".points")) == ["100"]
+}
+
+test "an arrow nudges the point that has just been tapped" {
+  tab = open_barrel()
+  draw(tab, [(7.0, 10.0)])
+  tab.press("down")
+  expect tab.texts(css(".tip-text")) == ["9.75 m at 7:00"] and tab.count(css(".dot")) == 1
 }
 
 test "the keys can't move either end, or leave the tank" {
