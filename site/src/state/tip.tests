@@ -38,6 +38,23 @@ test "an arrow nudges the point that has just been tapped" {
   expect tab.texts(css(".tip-text")) == ["9.75 m at 7:00"] and tab.count(css(".dot")) == 1
 }
 
+test "each arrow acts from the five-minute point that's nearest to the pen" {
+  tab = open_barrel()
+  tab.focus(chart())
+  (key, steps, rise) = each(("left", -4, 0), ("right", 4, 0), ("up", 0, 250), ("down", 0, -250))
+  for minute in -3..=243 by 6 {
+    aim(tab, 6.0 + F64(minute) / 60.0, 5.0)
+    tab.press(key)
+
+    // The sketch is blank, so it falls 250 mm a step. Its two ends can't be reached.
+    step = (((minute + 2) / 5).clamp(1, 47) + steps).clamp(1, 47)
+    meters = F64(12_000 - 250 * step + rise) / 1000.0
+    expect tab.texts(css(".tip-text"))
+      == ["{meters.to_fixed(2)} m at {6 + step / 12}:{(step % 12 * 5).zero_pad(2)}"]
+    tab.press("ctrl+z")
+  }
+}
+
 test "the keys can't move either end, or leave the tank" {
   tab = open_barrel()
   tab.focus(chart())
