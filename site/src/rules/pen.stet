@@ -1,6 +1,6 @@
 // Where a pen has been. A point doesn't say when the pen was there, so nothing that's made from
 // points can depend on that.
-import ./curve { is_on_line }
+import ./curve { is_on_line, step_length }
 
 pub const reach = 1_000_000
 
@@ -10,6 +10,9 @@ pub type Coordinate = Int where -reach <= it <= reach
 
 // A place on the chart, in seconds since six o'clock and millimeters above the floor.
 pub data Point { time: Coordinate, level: Coordinate }
+
+// This is off the chart if the time is.
+pub fn nearest_step(time: Coordinate) -> Int { (time + step_length / 2).floor_div(step_length) }
 
 // The level at which the line between two points passes `time`, rounded down, if it does.
 pub fn crossing(from: Point, to: Point, time: Int) -> Int? {

@@ -151,8 +151,7 @@ pub proof fn speed_changes_nothing(
 
 // A tap on one of the ends, or on a label above or below the grid, isn't meant as a point.
 fn Sketch.add_tap(edit self, time: pen.Coordinate, level: Int) {
-  nearest_step = (time + step_length / 2).floor_div(step_length)
-  if 0 <= level <= tank.height { @place(nearest_step, level) }
+  if 0 <= level <= tank.height { @place(pen.nearest_step(time), level) }
 }
 
 // Irons out a shaky hand, by moving each level toward its neighbors.

@@ -18,17 +18,24 @@ pub live point: Point? = match @position {
   else => none
 }
 
+// The keys carry on from wherever the pointer left the tip.
+live step_for_keys: Step? = if @position is :pointed(at) {
+  pen.nearest_step(at.time).clamp(1, step_count - 1)
+} else {
+  @keyed_step
+}
+
 pub fn point_at(at: Point) { @position = :pointed(at) }
 
 pub fn put_away() { @position = :away }
 
 pub fn move_along(steps: Int) {
-  target = (@keyed_step else 0) + steps
+  target = (@step_for_keys else 0) + steps
   @position = :keyed(target.clamp(1, step_count - 1))
 }
 
 pub fn raise(millimeters: Int) {
-  step = @keyed_step else step_count / 2
+  step = @step_for_keys else step_count / 2
   @position = :keyed(step)
   pad.place(step, pad.sketched.levels[step] + millimeters)
 }

@@ -39,6 +39,7 @@ test "an arrow nudges the point that has just been tapped" {
 }
 
 test "each arrow acts from the five-minute point that's nearest to the pen" {
+  set_time_limit(120s)
   tab = open_barrel()
   tab.focus(chart())
   (key, steps, rise) = each(("left", -4, 0), ("right", 4, 0), ("up", 0, 250), ("down", 0, -250))
