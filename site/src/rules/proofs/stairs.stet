@@ -25,15 +25,15 @@ proof fn ramp_misses_middle(
   require ledge.lies_in(drawn, pixel) and ledge.middle_from() < ledge.middle_until()
   claim ramp.until <= ledge.middle_from() or ledge.middle_until() <= ramp.from
 
-  // A ramp can't cross the steep steps, so the ledge is its only tread, and at most half of it.
   covers_gentle_steps(ramp, levels, drawn, pixel)
   if ledge.middle_from() < ramp.until and ramp.from < ledge.middle_until() {
-    prove not (ramp.from <= ledge.start - 1 < ramp.until)
-    prove not (ramp.from <= ledge.end < ramp.until)
+    // A ramp can't cross the steep steps, so the ledge would be its only tread.
+    prove ledge.start <= ramp.from and ramp.until <= ledge.end
+
+    // And that tread would be over half of it.
     first = max(ramp.from, ledge.from)
     too_long = (ramp.until - ramp.from) / 2 + 1
     prove first + too_long <= min(ramp.until, ledge.until)
-    prove drawn[first] == drawn[first + too_long]
   }
 }
 
