@@ -57,3 +57,15 @@ pub fn race_to_the_end(tab: BrowserTab) {
   tab.click("Race!")
   tab.click("Skip")
 }
+
+pub fn tap_the_true_curve(tab: BrowserTab) {
+  draw(tab, [(7.0, 10.0)])
+  draw(tab, [(8.0, 4.0)])
+}
+
+// The score, and then the practice score if there's one.
+pub fn scores(tab: BrowserTab) -> List<Text> { tab.texts(css(".points, .practice")) }
+
+pub fn stars(tab: BrowserTab, round: Int) -> Int {
+  tab.count(css("[role=tab]:nth-child({round}) .earned"))
+}

@@ -1,11 +1,7 @@
 import test_tabs { BrowserTab, becomes_true, css, open_blank_tab, wait }
-import ../steps { draw, open_barrel, race_to_the_end, round_tab }
+import ../steps { draw, open_barrel, race_to_the_end, round_tab, stars }
 
 with test_tabs
-
-fn stars(tab: BrowserTab, round: Int) -> Int {
-  tab.count(css("[role=tab]:nth-child({round}) .earned"))
-}
 
 fn draw_the_answer(tab: BrowserTab) {
   draw(tab, [(6.0, 12.0), (7.0, 10.0), (8.0, 4.0), (10.0, 0.0)])

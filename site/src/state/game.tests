@@ -1,0 +1,47 @@
+import test_tabs { css, wait }
+import ../steps {
+  draw, hourly_levels, open_barrel, race_to_the_end, round_tab, scores, stars, tap_the_true_curve,
+}
+
+with test_tabs
+
+test "a sketch outlasts a reload in another round, and a reload in mid-race acts as Skip" {
+  tab = open_barrel()
+  tap_the_true_curve(tab)
+  tab.click(round_tab("Oddball"))
+  tab.reload()
+  tab.click(round_tab("Breakfast rush"))
+  expect tab.address() == "/?round=5&tower=1" and tab.count(css(".dot")) == 2
+  expect hourly_levels(tab) == [10.0, 4.0, 2.0] and tab.count(css(".traced")) == 0
+  tab.click("Race!")
+  wait(3s)
+  tab.reload()
+  expect tab.texts(css(".clock")) == ["10:00"] and scores(tab) == ["100"] and stars(tab, 5) == 3
+}
+
+test "a reload doesn't buy a second first race" {
+  tab = open_barrel()
+  draw(tab, [(8.0, 6.0)])
+  race_to_the_end(tab)
+  tab.reload()
+  expect scores(tab) == ["39"] and hourly_levels(tab, ".traced") == [10.0, 4.0, 2.0]
+  tap_the_true_curve(tab)
+  tab.click("Replay")
+  tab.click("Skip")
+  expect scores(tab) == ["39", "Practice: 100"] and stars(tab, 5) == 0
+}
+
+test "of two windows, the race that started first counts, and the later sketch is kept" {
+  (first, second) = (open_barrel(), open_barrel())
+  draw(first, [(8.0, 6.0)])
+  tap_the_true_curve(second)
+  first.click("Race!")
+  second.click("Race!")
+  second.click("Skip")
+  first.click("Skip")
+  expect scores(first) == ["39"] and scores(second) == ["39", "Practice: 100"]
+  expect stars(first, 5) == 0 and stars(second, 5) == 0
+  reloaded = each(first, second)
+  reloaded.reload()
+  expect scores(reloaded) == ["39", "Practice: 100"] and stars(reloaded, 5) == 0
+}
