@@ -1,10 +1,12 @@
 import widgets/tabs
 import widgets/toasts
 import ./rules/attempt { Attempt }
+import ./rules/progress { Progress }
 import ./state/commands
 import ./state/game
 import ./state/pad
 import ./state/race
+import ./state/saves
 import ./views/brief { Brief }
 import ./views/coach { Coach }
 import ./views/controls { Controls }
@@ -12,11 +14,14 @@ import ./views/round_tabs { RoundTabs }
 import ./views/score_card { ScoreCard }
 import ./views/stage { Stage }
 
-// Stars are saved in just one place, so no other handler can go round the rule for earning them.
-claim never uses Storage.set except [race.record_entry]
+// A race is saved, and earns stars, only on a tower that has none. No handler can go round that.
+claim before saves.keep_race(round, number, _, _) { saves.first_race(round, number) returned none }
+
+claim never uses Progress.record except [saves.keep_race]
+claim never uses Storage.set except [saves.save, saves.keep_race]
 
 // No handler can go round an Attempt's claims by putting a new one in its place.
-claim never uses Attempt.new except [game.first_attempt, Attempt.change_tower]
+claim never uses Attempt.new except [game.saved_attempt]
 
 view Page() {
   // The words under the chart change during a stroke. If that made the page shorter, the browser

@@ -2,7 +2,6 @@
 import extra/undo
 import ./curve { Curve }
 import ./pen { Point }
-import ./rounds { TowerNumber }
 import ./sketch { Sketch }
 import ./stairs { Pixel }
 
@@ -12,38 +11,30 @@ pub type Phase = sketching | racing | reviewing
 data Stroke { pointer: Int, pixel: Pixel, path: List<Point> }
 
 pub type Attempt {
-  pub readonly tower: TowerNumber,
   // The curve that was first raced, before the answer had been seen.
-  pub readonly entry: Curve? = none,
+  pub readonly entry: Curve?,
+  pub readonly sketch: Sketch,
   is_racing: Bool = false,
-  sketch: Sketch = Sketch(),
   history: undo.History<Sketch> = undo.History<Sketch>.new(),
   stroke: Stroke? = none,
 }
   claim if @is_racing { @entry is not none and @stroke is none }
   // A curve can't change while it races.
   claim every pub method {
-    if @tower == old @tower and old @is_racing { @drawing() == (old self).drawing() }
+    if old @is_racing { @drawing() == (old self).drawing() }
   }
   // Only the first race on a tower counts.
   claim every pub method {
-    if @tower == old @tower and old @entry is not none { @entry == old @entry }
+    if old @entry is not none { @entry == old @entry }
   }
-  // The curve that counts is the one that was showing as that race began.
-  claim every pub method {
-    if old @entry is none and @entry is some(raced) {
-      @is_racing and raced == (old self).drawing().curve()
-    }
-  }
-  // Nothing carries over to another tower, not even by Undo.
-  claim every pub method {
-    if @tower != old @tower { identical(self, Attempt(@tower)) }
-  }
+  claim every pub method except [start_race] { @entry == old @entry }
 
-pub fn Attempt.new(tower: TowerNumber) -> Attempt {
-  claim result.tower == tower and result.entry is none and result.drawing().is_blank()
+// Takes up a tower where it was left. A race that was under way is over, and Undo has no history.
+pub fn Attempt.new(take sketch: Sketch, take entry: Curve?) -> Attempt {
+  claim result.drawing() == sketch and result.entry == entry
+  claim result.phase() != :racing and not result.can_undo() and not result.can_redo()
 
-  Attempt { tower }
+  Attempt { entry, sketch }
 }
 
 // The page shows the answer in any phase but the first.
@@ -110,19 +101,20 @@ pub fn Attempt.redo_change(edit self) {
   if @can_redo() { @history.redo(edit @sketch) }
 }
 
-pub fn Attempt.start_race(edit self) {
+// `earlier` is the curve of any race that has been started on this tower, as in another window.
+pub fn Attempt.start_race(edit self, earlier: Curve?) {
   claim @is_racing == (old @is_racing or not (old self).drawing().is_blank())
+  claim @is_racing or @entry == old @entry
+
+  // The curve that counts is the one that was showing as the first race began.
+  claim if @is_racing and old @entry is none {
+    @entry == if earlier is none { some((old self).drawing().curve()) } else { earlier }
+  }
 
   @finish_stroke()
   if @sketch.is_blank() { return }
-  if @entry is none { @entry = @sketch.curve() }
+  if @entry is none { @entry = earlier else @sketch.curve() }
   @is_racing = true
 }
 
 pub fn Attempt.end_race(edit self) { @is_racing = false }
-
-pub fn Attempt.change_tower(edit self, tower: TowerNumber) {
-  claim @tower == tower
-
-  if tower != @tower { self = Attempt(tower) }
-}

@@ -1,8 +1,8 @@
 type Hour = Int where 1 <= it <= 3
-type Move = tap(Hour, u8) | clear | undo | redo | start_race | end_race | change_tower
+type Move = tap(Hour, u8) | clear | undo | redo | start_race | end_race | reopen
 
 test "an attempt agrees with a plain list of sketches" (moves: List<Move>) {
-  var attempt = Attempt(1)
+  var attempt = Attempt(Sketch(), none)
   var versions = [Sketch()].list(), shown = 0, raced = List<Curve>(), is_racing = false
   for move in moves {
     var wanted = copy versions[shown]
@@ -18,15 +18,14 @@ test "an attempt agrees with a plain list of sketches" (moves: List<Move>) {
       }
       :undo => attempt.undo_change()
       :redo => attempt.redo_change()
-      :start_race => attempt.start_race()
+      :start_race => attempt.start_race(none)
       :end_race => attempt.end_race()
-      :change_tower => attempt.change_tower(attempt.tower % 999 + 1)
+      :reopen => attempt = Attempt(attempt.sketch, attempt.entry)
     }
 
     match move {
-      :change_tower => {
-        versions = [Sketch()]
-        raced.clear()
+      :reopen => {
+        versions = [wanted]
         shown = 0
         is_racing = false
       }

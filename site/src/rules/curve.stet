@@ -1,4 +1,5 @@
 // A curve gives the level at every five minutes of the morning, and runs straight in between.
+import json { Json }
 import ./morning { Second }
 import ./tank { Level, Mark, Tank }
 import ./tower { Tower }
@@ -14,6 +15,8 @@ pub fn time_of(step: Step) -> Second { step * step_length }
 // Every curve starts full and ends empty, as every tower does.
 pub data Curve { levels: List<Level> }
   where levels.size == step_count + 1 and levels[0] == tank.height and levels[step_count] == 0
+
+pub Curve is Json { is_saved = true }
 
 pub fn traced_by(draining: Tower) -> Curve {
   claim every step in 0..=step_count { result.levels[step] == draining.level_at(time_of(step)) }

@@ -1,4 +1,5 @@
 // A sketch is what the student has drawn so far. Straight lines bridge whatever they've left out.
+import json { Json }
 import ./curve { Curve, Step, step_count, step_length, time_of }
 import ./pen { Point }
 import ./stairs { Pixel, Readings }
@@ -8,6 +9,8 @@ import ./tank { Level }
 pub type Sketch { levels: List<Level?> }
   claim @levels.size == step_count + 1
   claim @levels[0] == some(tank.height) and @levels[step_count] == some(0)
+
+pub Sketch is Json { is_saved = true }
 
 pub fn Sketch.new() -> Sketch {
   claim every step in 1..step_count { not result.has(step) }

@@ -3,16 +3,15 @@ import router
 import ../rules/attempt { Attempt }
 import ../rules/curve
 import ../rules/rounds { Round, TowerNumber }
+import ../rules/sketch { Sketch }
 import ./pad
 import ./race
+import ./saves
 
 pub var round = linked_round()
+pub var number = linked_number() else tower_for(@round)
+pub var attempt = saved_attempt(@round, @number)
 
-// Each round keeps its tower, sketch and race while another one is showing.
-var attempts = Round.all.map(round => first_attempt(round))
-
-pub live attempt = @attempts[Int(@round)]
-pub live number = @attempt.tower
 pub live real = @round.tower(@number)
 pub live answer = curve.traced_by(@real)
 
@@ -23,32 +22,46 @@ fn linked_round() -> Round {
 
 fn linked_number() -> TowerNumber? { TowerNumber.of(try router.query("tower")?.to_int()) }
 
-fn first_attempt(round: Round) -> Attempt {
-  if round == linked_round() and linked_number() is some(number) { return Attempt(number) }
-  Attempt(1 + Random.below(rounds.last_tower_number))
+fn tower_for(round: Round) -> TowerNumber {
+  saves.last_tower(round) else (1 + Random.below(rounds.last_tower_number))
 }
 
-pub fn update(make_change: fn(edit Attempt)) { make_change(edit @attempts[Int(@round)]) }
+fn saved_attempt(round: Round, number: TowerNumber) -> Attempt {
+  Attempt(saves.sketch_of(round, number) else Sketch(), saves.first_race(round, number))
+}
+
+// A sketch is saved only when it changes, since another window may have saved a later one.
+pub fn update(make_change: fn(edit Attempt)) {
+  before = @attempt.sketch
+  make_change(edit @attempt)
+  if @attempt.sketch != before { saves.keep_sketch(@round, @number, @attempt.sketch) }
+}
 
 task keep_address {
   restart on @round, @number
 
   router.replace("?round={@round.number()}&tower={@number}")
+  saves.keep_last_tower(@round, @number)
+}
+
+fn open(round: Round, number: TowerNumber) {
+  pad.finish_stroke()
+  @round = round
+  @number = number
+  @attempt = saved_attempt(round, number)
+  race.reset_clock()
 }
 
 pub fn go_to(next: Round) {
   if next == @round { return }
-  pad.finish_stroke()
-  race.finish()
-  @round = next
-  race.reset_clock()
+
+  // Another window may have opened some other tower of this round.
+  saves.keep_last_tower(@round, @number)
+  open(next, tower_for(next))
 }
 
 // Moving on by at least one place means that the same number never comes twice running.
 pub fn new_tower() {
-  race.finish()
   skipped = Random.below(rounds.last_tower_number - 1)
-  next = 1 + (@number + skipped) % rounds.last_tower_number
-  update(it => it.change_tower(next))
-  race.reset_clock()
+  open(@round, 1 + (@number + skipped) % rounds.last_tower_number)
 }

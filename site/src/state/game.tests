@@ -1,6 +1,7 @@
-import test_tabs { css, wait }
+import test_tabs { css, open_tab, wait }
 import ../steps {
-  draw, hourly_levels, open_barrel, race_to_the_end, round_tab, scores, stars, tap_the_true_curve,
+  aim, draw, hourly_levels, open_barrel, race_to_the_end, round_tab, scores, stars,
+  tap_the_true_curve,
 }
 
 with test_tabs
@@ -44,4 +45,21 @@ test "of two windows, the race that started first counts, and the later sketch i
   reloaded = each(first, second)
   reloaded.reload()
   expect scores(reloaded) == ["39", "Practice: 100"] and stars(reloaded, 5) == 0
+}
+
+test "a stroke that's under way outlasts a reload" {
+  tab = open_barrel()
+  aim(tab, 8.0, 4.0)
+  tab.pointer_down()
+  tab.reload()
+  expect hourly_levels(tab) == [8.0, 4.0, 2.0]
+}
+
+test "a round reopens on its last tower, unless the address names another" {
+  tab = open_tab("/?round=1&tower=7")
+  tab.visit("/")
+  expect tab.address() == "/?round=1&tower=7"
+  tab.visit("/?round=1&tower=8")
+  tab.visit("/?round=1")
+  expect tab.address() == "/?round=1&tower=8"
 }

@@ -22,10 +22,10 @@ pub fn lift(pointer: Int) { game.update(it => it.lift(pointer)) }
 pub fn cancel(pointer: Int) { game.update(it => it.cancel(pointer)) }
 pub fn finish_stroke() { game.update(it => it.finish_stroke()) }
 
-// A button that's let go in another window may never be reported.
+// A button that's let go in another window, or after a reload, may never be reported.
 task lift_on_leaving {
   loop {
-    await Window.wait_for(["blur"])
+    await Window.wait_for(["blur", "pagehide"])
     finish_stroke()
   }
 }

@@ -1,17 +1,18 @@
 // The race, in which the morning plays out against the student's curve.
-import storage
 import ../rules/morning { Second }
 import ../rules/progress { Progress }
 import ../rules/score { Span }
 import ./game
 import ./pad
+import ./saves
 
 // The clock waits for the student's tower to be built, and then a morning takes ten seconds.
 const building_time = 1s
 const seconds_per_ms = 1.44
 
-live slot = storage.slot("progress", Progress {})
-pub live bests = @slot.value
+// A race's stars are saved as it starts. Showing them before it ends would give the result away.
+var bests_before_race = Progress {}
+pub live bests = if @phase == :racing { @bests_before_race } else { saves.bests }
 
 pub var time: Second = 0
 
@@ -28,7 +29,14 @@ pub live lesson: Span? = if @phase == :reviewing
 }
 
 pub fn start() {
-  game.update(it => it.start_race())
+  is_replay = @entry is not none
+  earlier = saves.first_race(game.round, game.number)
+  @bests_before_race = saves.bests
+  game.update(it => it.start_race(earlier))
+  if not is_replay and @entry is some(raced) {
+    saves.keep_if_first(game.round, game.number, raced, game.answer)
+  }
+
   if @phase == :racing { play() }
 }
 
@@ -53,17 +61,8 @@ action play() {
 fn cross_the_line() {
   @time = morning.length
   game.update(it => it.end_race())
-  record_entry()
 }
 
-// This waits for the race to end, or the round's stars would give the result away.
-fn record_entry() {
-  raced = @entry else return
-  (round, real) = (game.round, game.answer)
-  @slot.change(it => it.record(round, raced, real))
-}
-
-// A race that's cut short still counts.
 pub fn finish() {
   if @phase != :racing { return }
   play.stop()
@@ -72,8 +71,11 @@ pub fn finish() {
 
 // Sets the clock for a tower that has just come into view.
 pub fn reset_clock() {
+  play.stop()
   @time = if @entry is none { 0 } else { morning.length }
 }
+
+task set_clock_on_loading { reset_clock() }
 
 pub fn wind_to(minute: Int) {
   if @phase == :reviewing { @time = (minute * 60).clamp(0, morning.length) }

@@ -1,4 +1,4 @@
-import test_tabs { BrowserTab, becomes_true, css, open_blank_tab, wait }
+import test_tabs { BrowserTab, becomes_true, css, open_blank_tab, open_tab, wait }
 import ../steps { draw, open_barrel, race_to_the_end, round_tab, stars }
 
 with test_tabs
@@ -15,6 +15,7 @@ test "stars show once the race is over, and a worse race or a reload doesn't tak
   expect stars(tab, 5) == 0
   expect becomes_true(7s, () => stars(tab, 5) == 3)
   tab.reload()
+  tab.click("New tower")
   draw(tab, [(8.0, 6.0)])
   race_to_the_end(tab)
   expect [4, 5, 6].map(round => stars(tab, round)) == [0, 3, 0]
@@ -38,8 +39,8 @@ test "neither an impossible curve nor practice earns stars" {
   expect stars(tab, 5) == 0
 }
 
-test "two windows that race at once keep the better result" {
-  (first, second) = (open_barrel(), open_barrel())
+test "two windows that race different towers at once keep the better result" {
+  (first, second) = (open_barrel(), open_tab("/?round=5&tower=2"))
   draw_the_answer(first)
   draw(second, [(8.0, 6.0)])
   first.click("Race!")

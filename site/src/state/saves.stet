@@ -1,0 +1,64 @@
+// What this browser keeps. Each sketch and each race has a key of its own, so saving one can't undo
+// what another window has done to the rest.
+import json
+import storage
+import ../rules/curve { Curve }
+import ../rules/progress { Progress }
+import ../rules/rounds { Round, TowerNumber }
+import ../rules/sketch { Sketch }
+
+// A text that the browser wouldn't take, and the one that it was to replace.
+data Unsaved { text: Text, replaces: Text? }
+
+var unsaved = Map<Text, Unsaved>()
+
+live slot = storage.slot("progress", Progress {})
+pub live bests = @slot.value
+
+fn sketch_key(round: Round, number: TowerNumber) -> Text { "sketch/{round.name}/{number}" }
+fn race_key(round: Round, number: TowerNumber) -> Text { "race/{round.name}/{number}" }
+fn tower_key(round: Round) -> Text { "tower/{round.name}" }
+
+pub fn sketch_of(round: Round, number: TowerNumber) -> Sketch? {
+  json.try_decode<Sketch>(try text_at(sketch_key(round, number)))
+}
+
+pub fn first_race(round: Round, number: TowerNumber) -> Curve? {
+  json.try_decode<Curve>(try text_at(race_key(round, number)))
+}
+
+pub fn last_tower(round: Round) -> TowerNumber? {
+  TowerNumber.of(try text_at(tower_key(round))?.to_int())
+}
+
+pub fn keep_sketch(round: Round, number: TowerNumber, drawn: Sketch) {
+  save(sketch_key(round, number), json.encode(drawn))
+}
+
+pub fn keep_last_tower(round: Round, number: TowerNumber) { save(tower_key(round), "{number}") }
+
+pub fn keep_if_first(round: Round, number: TowerNumber, raced: Curve, real: Curve) {
+  if first_race(round, number) is none { keep_race(round, number, raced, real) }
+}
+
+fn keep_race(round: Round, number: TowerNumber, raced: Curve, real: Curve) {
+  save(race_key(round, number), json.encode(raced))
+  @slot.change(it => it.record(round, raced, real))
+}
+
+fn text_at(key: Str) -> Text? {
+  if @unsaved.get(key) is some(waiting) { waiting.text } else { Storage.get(:local, key) }
+}
+
+// Whatever failed earlier is tried again too, unless another window has saved over it since.
+fn save(key: Str, text: Str) {
+  @unsaved[key] = Unsaved { text, replaces: Storage.get(:local, key) }
+  for waiting_key, waiting in replace(edit @unsaved, Map()) {
+    if Storage.get(:local, waiting_key) != waiting.replaces { continue }
+    if not Storage.set(:local, waiting_key, waiting.text) { @unsaved[waiting_key] = waiting }
+  }
+
+  if @slot.has_failed {
+    @slot.change(_ => {})
+  }
+}
