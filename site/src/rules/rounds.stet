@@ -25,6 +25,23 @@ pub fn Round.next(self) -> Round? { Round.all.get(Int(self) + 1) }
 pub const last_tower_number = 999
 pub type TowerNumber = Int where 1 <= it <= last_tower_number
 
+// The towers to choose a new one from. Once all the others have been raced, any of them will do.
+pub fn new_towers(raced: [TowerNumber], leaving: TowerNumber?) -> List<TowerNumber> {
+  claim not result.is_empty()
+  claim every choice in result { choice != leaving }
+  claim every number in tower_numbers() {
+    if number != leaving and not raced.has(number) {
+      every choice in result { not raced.has(choice) }
+    }
+  }
+
+  others = tower_numbers().filter(number => number != leaving)
+  unraced = others.filter(number => not raced.has(number))
+  if unraced.is_empty() { others } else { unraced }
+}
+
+pub fn tower_numbers() -> List<TowerNumber> { List.filled_by(last_tower_number, i => i + 1) }
+
 // The same round and number always give the same tower, so that a class can share one.
 pub fn Round.tower(self, number: TowerNumber) -> Tower {
   claim score.stars_earned(Sketch().curve(), curve.traced_by(result)) == 0

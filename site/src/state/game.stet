@@ -22,8 +22,12 @@ fn linked_round() -> Round {
 
 fn linked_number() -> TowerNumber? { TowerNumber.of(try router.query("tower")?.to_int()) }
 
-fn tower_for(round: Round) -> TowerNumber {
-  saves.last_tower(round) else (1 + Random.below(rounds.last_tower_number))
+fn tower_for(round: Round) -> TowerNumber { saves.last_tower(round) else pick_tower(round, none) }
+
+fn pick_tower(round: Round, leaving: TowerNumber?) -> TowerNumber {
+  raced = rounds.tower_numbers().filter(number => saves.first_race(round, number) is not none)
+  choices = rounds.new_towers(raced, leaving)
+  choices[Random.below(choices.size)]
 }
 
 fn saved_attempt(round: Round, number: TowerNumber) -> Attempt {
@@ -60,8 +64,4 @@ pub fn go_to(next: Round) {
   open(next, tower_for(next))
 }
 
-// Moving on by at least one place means that the same number never comes twice running.
-pub fn new_tower() {
-  skipped = Random.below(rounds.last_tower_number - 1)
-  open(@round, 1 + (@number + skipped) % rounds.last_tower_number)
-}
+pub fn new_tower() { open(@round, pick_tower(@round, @number)) }

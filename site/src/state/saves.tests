@@ -1,6 +1,6 @@
 import json
 import test_tabs { open_blank_tab }
-import ../steps { draw, hourly_levels, race_to_the_end, scores }
+import ../steps { draw, hourly_levels, open_barrel, race_to_the_end, scores }
 
 with test_tabs
 
@@ -26,4 +26,29 @@ test "saved work that can't be read leaves a tower that can be played" {
   race_to_the_end(tab)
   tab.reload()
   expect scores(tab) == ["39"]
+}
+
+test "New tower picks one that hasn't been raced while any remain, and then any other" {
+  set_time_limit(120s)
+  tab = open_barrel()
+  draw(tab, [(8.0, 6.0)])
+  race_to_the_end(tab)
+  raced = tab.stored(:local, "race/rush/1")
+  for number in 2..=998 {
+    if number != 500 {
+      tab.store(:local, "race/rush/{number}", raced, is_heard: false)
+    }
+  }
+
+  var picked = List<Text>()
+  for _ in 0..2 {
+    tab.click("New tower")
+    picked.push(tab.address())
+    draw(tab, [(8.0, 6.0)])
+    race_to_the_end(tab)
+  }
+
+  expect picked.sorted() == ["/?round=5&tower=500", "/?round=5&tower=999"]
+  tab.click("New tower")
+  expect tab.address() != picked[1] and scores(tab).size == 1
 }
