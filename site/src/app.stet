@@ -1,3 +1,4 @@
+import widgets/dialog
 import widgets/tabs
 import widgets/toasts
 import ./rules/attempt { Attempt }
@@ -18,7 +19,10 @@ import ./views/stage { Stage }
 claim before saves.keep_race(round, number, _, _) { saves.first_race(round, number) returned none }
 
 claim never uses Progress.record except [saves.keep_race]
-claim never uses Storage.set except [saves.save, saves.keep_race]
+claim never uses Storage.set except [saves.save, saves.keep_race, saves.forget_all_work]
+
+// Start over asks first.
+claim before saves.forget_all_work() { dialog.confirm returned true }
 
 // No handler can go round an Attempt's claims by putting a new one in its place.
 claim never uses Attempt.new except [game.saved_attempt]
@@ -47,6 +51,7 @@ view Page() {
         <Controls/>
       </div>
     </tabs.Panel>
+    <dialog.ConfirmDialog/>
     <toasts.ToastList/>
   </main>
 }

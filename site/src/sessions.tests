@@ -5,7 +5,7 @@ import ./rules/curve { Curve }
 import ./rules/rounds { Round }
 import ./rules/score
 import ./rules/sketch { Sketch }
-import ./steps { draw, hourly_levels, round_tab, scores, stars }
+import ./steps { draw, hourly_levels, round_tab, scores, stars, start_over }
 
 type Place = (Round, Int)
 
@@ -107,7 +107,16 @@ test "no work is lost and only first races count, whatever two windows do" with 
   var screens = [browser.open((:rush, 1)), browser.open((:rush, 1))]
   for _ in 0..40 {
     window = rng.below(2)
-    browser.play(edit screens[window], tabs[window], moves[rng.below(moves.size)])
+    if rng.chance(0.05) {
+      start_over(tabs[window])
+      browser = Browser { last_towers: browser.last_towers }
+      for edit screen in screens {
+        screen = Screen { place: screen.place, sketch: none, entry: none }
+      }
+    } else {
+      browser.play(edit screens[window], tabs[window], moves[rng.below(moves.size)])
+    }
+
     for i, tab in tabs { browser.expect_to_see(screens[i], tab) }
   }
 }

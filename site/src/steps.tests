@@ -69,3 +69,8 @@ pub fn scores(tab: BrowserTab) -> List<Text> { tab.texts(css(".points, .practice
 pub fn stars(tab: BrowserTab, round: Int) -> Int {
   tab.count(css("[role=tab]:nth-child({round}) .earned"))
 }
+
+pub fn start_over(tab: BrowserTab) {
+  tab.click("Start over")
+  tab.click("Forget it all")
+}

@@ -1,5 +1,6 @@
 // Which round and tower are showing. The address says the same, so that a link shares the tower.
 import router
+import widgets/dialog
 import ../rules/attempt { Attempt }
 import ../rules/curve
 import ../rules/rounds { Round, TowerNumber }
@@ -65,3 +66,26 @@ pub fn go_to(next: Round) {
 }
 
 pub fn new_tower() { open(@round, pick_tower(@round, @number)) }
+
+pub action start_over() {
+  skip if running
+
+  detail = "This forgets every sketch, race and star in this browser. It can't be undone."
+  if await dialog.confirm(
+    "Start over?",
+    detail: detail,
+    accept: "Forget it all",
+    is_destructive: true,
+  ) {
+    saves.forget_all_work()
+  }
+}
+
+// Every window drops what it's showing after a Start over, even a stroke or a race that's under
+// way.
+task follow_restarts {
+  restart on saves.restart_count
+
+  @attempt = saved_attempt(@round, @number)
+  race.reset_clock()
+}

@@ -75,8 +75,6 @@ pub fn reset_clock() {
   @time = if @entry is none { 0 } else { morning.length }
 }
 
-task set_clock_on_loading { reset_clock() }
-
 pub fn wind_to(minute: Int) {
   if @phase == :reviewing { @time = (minute * 60).clamp(0, morning.length) }
 }

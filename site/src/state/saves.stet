@@ -15,6 +15,10 @@ var unsaved = Map<Text, Unsaved>()
 live slot = storage.slot("progress", Progress {})
 pub live bests = @slot.value
 
+// This changes at each Start over, which is how the other windows hear of it.
+live restarts = storage.slot("restarts", 0, on.outside_change: @unsaved.clear())
+pub live restart_count = @restarts.value
+
 fn sketch_key(round: Round, number: TowerNumber) -> Text { "sketch/{round.name}/{number}" }
 fn race_key(round: Round, number: TowerNumber) -> Text { "race/{round.name}/{number}" }
 fn tower_key(round: Round) -> Text { "tower/{round.name}" }
@@ -44,6 +48,19 @@ pub fn keep_if_first(round: Round, number: TowerNumber, raced: Curve, real: Curv
 fn keep_race(round: Round, number: TowerNumber, raced: Curve, real: Curve) {
   save(race_key(round, number), json.encode(raced))
   @slot.change(it => it.record(round, raced, real))
+}
+
+// Removing a key works even when the browser's storage is full.
+pub fn forget_all_work() {
+  @unsaved.clear()
+  for key in Storage.keys(:local) {
+    if ["sketch/", "race/", "progress"].any(start => key.starts_with(start)) {
+      _ = Storage.set(:local, key, none)
+    }
+  }
+
+  @slot.set(Progress {})
+  @restarts.change(count => count = count +% 1)
 }
 
 fn text_at(key: Str) -> Text? {

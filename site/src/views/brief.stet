@@ -39,6 +39,9 @@ pub view Brief() {
       <button class="ghost small" on.click={await copy_link()}>
         <Icon name={icons.link}/>"Copy link"
       </button>
+      <button class="ghost small" on.click={game.start_over()}>
+        <Icon name={icons.trash_2}/>"Start over"
+      </button>
       <button class="ghost small" on.click={@shows_help = true}>
         <Icon name={icons.circle_question_mark}/>"Help"
       </button>

@@ -25,6 +25,11 @@ pub view Help(on.close) {
       "matter. Stars come at {score.one_star}, {score.two_stars} and {score.three_stars} points. "
       "Your first race on a tower is the one that counts, so take a new tower to try for more."
     </p>
+    <h3>"Your work"</h3>
+    <p>
+      "This browser keeps your sketches, races and stars. If someone else is next at this computer, "
+      "Start over forgets them all."
+    </p>
     <h3>"Keys"</h3>
     <p>
       "On the chart, ← and → move the pen along your curve, and ↑ and ↓ bend the curve there. Hold "
