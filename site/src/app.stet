@@ -12,6 +12,7 @@ import ./views/brief { Brief }
 import ./views/coach { Coach }
 import ./views/controls { Controls }
 import ./views/round_tabs { RoundTabs }
+import ./views/save_notice { SaveNotice }
 import ./views/score_card { ScoreCard }
 import ./views/stage { Stage }
 
@@ -19,7 +20,13 @@ import ./views/stage { Stage }
 claim before saves.keep_race(round, number, _, _) { saves.first_race(round, number) returned none }
 
 claim never uses Progress.record except [saves.keep_race]
-claim never uses Storage.set except [saves.save, saves.keep_race, saves.forget_all_work]
+
+claim never uses Storage.set except [
+  saves.save,
+  saves.drop_unsaved,
+  saves.keep_race,
+  saves.forget_all_work,
+]
 
 // Start over asks first.
 claim before saves.forget_all_work() { dialog.confirm returned true }
@@ -49,6 +56,7 @@ view Page() {
         if race.phase == :reviewing and race.entry is some(entry) { <ScoreCard entry={entry}/> }
         <Coach/>
         <Controls/>
+        <SaveNotice/>
       </div>
     </tabs.Panel>
     <dialog.ConfirmDialog/>

@@ -28,3 +28,21 @@ pub fn Progress.record(edit self, round: Round, raced: Curve, real: Curve) {
   points = score.counted_points(raced, real) else return
   @best[round.name] = max(points, @best_in(round) else 0)
 }
+
+pub fn Progress.merged_with(self, other: Progress) -> Progress {
+  claim every round: Round {
+    result.stars_in(round) == max(@stars_in(round), other.stars_in(round))
+  }
+
+  var merged = self
+  for name, points in other.best {
+    invariant every round: Round {
+      merged.stars_in(round)
+        == max(@stars_in(round), if _rest.has(round.name) { 0 } else { other.stars_in(round) })
+    }
+
+    merged.best[name] = max(points, merged.best.get(name) else 0)
+  }
+
+  merged
+}

@@ -7,16 +7,21 @@ import ../rules/progress { Progress }
 import ../rules/rounds { Round, TowerNumber }
 import ../rules/sketch { Sketch }
 
+const bests_key = "progress"
+
 // A text that the browser wouldn't take, and the one that it was to replace.
 data Unsaved { text: Text, replaces: Text? }
 
 var unsaved = Map<Text, Unsaved>()
 
-live slot = storage.slot("progress", Progress {})
+live slot = storage.slot(bests_key, Progress {}, shows_notice: false)
 pub live bests = @slot.value
 
+pub live has_failed = @slot.has_failed or not @unsaved.is_empty()
+
 // This changes at each Start over, which is how the other windows hear of it.
-live restarts = storage.slot("restarts", 0, on.outside_change: @unsaved.clear())
+live restarts = storage.slot("restarts", 0, shows_notice: false, on.outside_change: drop_unsaved())
+
 pub live restart_count = @restarts.value
 
 fn sketch_key(round: Round, number: TowerNumber) -> Text { "sketch/{round.name}/{number}" }
@@ -54,7 +59,7 @@ fn keep_race(round: Round, number: TowerNumber, raced: Curve, real: Curve) {
 pub fn forget_all_work() {
   @unsaved.clear()
   for key in Storage.keys(:local) {
-    if ["sketch/", "race/", "progress"].any(start => key.starts_with(start)) {
+    if ["sketch/", "race/", bests_key].any(start => key.starts_with(start)) {
       _ = Storage.set(:local, key, none)
     }
   }
@@ -75,7 +80,16 @@ fn save(key: Str, text: Str) {
     if not Storage.set(:local, waiting_key, waiting.text) { @unsaved[waiting_key] = waiting }
   }
 
-  if @slot.has_failed {
-    @slot.change(_ => {})
-  }
+  if @slot.has_failed { @slot.set(stored_bests().merged_with(@bests)) }
+}
+
+fn drop_unsaved() {
+  @unsaved.clear()
+  if @slot.has_failed { @slot.set(stored_bests()) }
+}
+
+// A slot that has failed to save stops following the other windows.
+fn stored_bests() -> Progress {
+  text = Storage.get(:local, bests_key) else return Progress {}
+  json.try_decode<Progress>(text) else Progress {}
 }

@@ -1,8 +1,15 @@
 import json
-import test_tabs { open_blank_tab }
-import ../steps { draw, hourly_levels, open_barrel, race_to_the_end, scores }
+import test_tabs { BrowserTab, css, open_blank_tab, open_tab }
+import ../steps {
+  draw, hourly_levels, open_barrel, race_to_the_end, round_tab, scores, stars, start_over,
+  tap_the_true_curve,
+}
 
 with test_tabs
+
+fn says_unsaved(tab: BrowserTab) -> Bool {
+  tab.count(css("[role=alert]"), showing: "Couldn't save") == 1
+}
 
 test "the keys and the text that a tower's work is saved under stay as they are" {
   straight = List.filled_by(49, step => 12_000 - 250 * step)
@@ -51,4 +58,78 @@ test "New tower picks one that hasn't been raced while any remain, and then any 
   expect picked.sorted() == ["/?round=5&tower=500", "/?round=5&tower=999"]
   tab.click("New tower")
   expect tab.address() != picked[1] and scores(tab).size == 1
+}
+
+test "with the storage full, old stars stay, play goes on, and the page says that it couldn't save" {
+  tab = open_blank_tab()
+  tab.store(:local, "progress", `{"best":{"funnel":75}}`)
+  tab.set_storage_full(true)
+  tab.visit("/?round=5&tower=1")
+  tap_the_true_curve(tab)
+  race_to_the_end(tab)
+  expect scores(tab) == ["100"] and says_unsaved(tab)
+  tab.click(round_tab("Oddball"))
+  tab.click(round_tab("Breakfast rush"))
+  expect scores(tab) == ["100"] and tab.count(css(".dot")) == 2
+  expect stars(tab, 2) == 2 and stars(tab, 5) == 3
+}
+
+test "work that couldn't be saved goes with the next save that works" {
+  tab = open_barrel()
+  tab.set_storage_full(true)
+  expect not says_unsaved(tab)
+  tap_the_true_curve(tab)
+  expect says_unsaved(tab)
+  race_to_the_end(tab)
+  tab.set_storage_full(false)
+  tab.click(round_tab("Oddball"))
+  expect not says_unsaved(tab)
+  tab.visit("/?round=5&tower=1")
+  expect scores(tab) == ["100"] and stars(tab, 5) == 3 and tab.count(css(".dot")) == 2
+}
+
+test "a sketch that couldn't be saved doesn't replace another window's later one" {
+  (first, second) = (open_barrel(), open_barrel())
+  first.set_storage_full(true)
+  draw(first, [(8.0, 6.0)])
+  first.set_storage_full(false)
+  draw(second, [(8.0, 4.0)])
+  first.click(round_tab("Oddball"))
+  first.click(round_tab("Breakfast rush"))
+  expect hourly_levels(first) == [8.0, 4.0, 2.0] and not says_unsaved(first)
+}
+
+test "stars that couldn't be saved join those that another window has saved since" {
+  (first, second) = (open_barrel(), open_tab("/?round=4&tower=1"))
+  first.set_storage_full(true)
+  tap_the_true_curve(first)
+  race_to_the_end(first)
+  first.set_storage_full(false)
+  second.store(:local, "progress", `{"best":{"funnel":75}}`)
+  first.click("Smooth")
+  expect not says_unsaved(first)
+  for tab in [first, second] { expect stars(tab, 2) == 2 and stars(tab, 5) == 3 }
+}
+
+test "Start over forgets work that couldn't be saved, in either window" {
+  (tab, other) = (open_barrel(), open_barrel())
+  tab.set_storage_full(true)
+  tap_the_true_curve(tab)
+  race_to_the_end(tab)
+  tab.set_storage_full(false)
+  start_over(each(tab, other))
+  tab.click(round_tab("Oddball"))
+  tab.click(round_tab("Breakfast rush"))
+  expect tab.count(css(".sketched, .traced, .earned")) == 0 and not says_unsaved(tab)
+}
+
+test "Start over works while the storage is full" {
+  tab = open_barrel()
+  tap_the_true_curve(tab)
+  race_to_the_end(tab)
+  tab.set_storage_full(true)
+  start_over(tab)
+  if each(false, true) { tab.reload() }
+  expect tab.count(css(".sketched, .traced, .earned")) == 0
+  expect tab.stored_keys(:local) == ["tower/rush"]
 }
