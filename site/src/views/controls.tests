@@ -1,0 +1,29 @@
+import test_tabs { BoundingBox, BrowserTab, becomes_true, css, open_tab, wait }
+import ../steps { draw, hourly_levels, scores }
+
+with test_tabs
+
+fn click_middle(tab: BrowserTab, box: BoundingBox) {
+  page = tab.bounding_box(css("main"))
+  tab.point_at(css("main"), box.x + box.width / 2.0 - page.x, box.y + box.height / 2.0 - page.y)
+  tab.pointer_down()
+  tab.pointer_up()
+}
+
+test "a late click on Skip keeps the tower, and Back returns to it after Play again" {
+  tab = open_tab("/?round=8&tower=3")
+  tab.set_frame_rate(10)
+  draw(tab, [(8.0, 4.0)])
+  tab.click("Race!")
+  skip = tab.bounding_box("Skip")
+  expect becomes_true(12s, () => tab.is_visible("Replay"))
+  click_middle(tab, skip)
+  expect tab.address() == "/?round=8&tower=3"
+
+  wait(12s)
+  tab.click("Play again")
+  expect tab.address() != "/?round=8&tower=3"
+  tab.back()
+  expect tab.address() == "/?round=8&tower=3" and hourly_levels(tab) == [8.0, 4.0, 2.0]
+  expect scores(tab) == ["33"]
+}
