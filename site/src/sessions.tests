@@ -16,13 +16,20 @@ data Browser {
   last_towers: Map<Round, Int> = Map(),
 }
 
-data Screen { place: Place, sketch: Int?, entry: Int?, is_racing: Bool = false }
+// `left` has the towers that Back returns to, since the last link was followed.
+data Screen {
+  place: Place,
+  sketch: Int? = none,
+  entry: Int? = none,
+  is_racing: Bool = false,
+  left: List<Place> = [],
+}
 
-type Move = tap(Int) | clear | race | reload | follow(Place) | switch_to(Round)
+type Move = tap(Int) | clear | race | reload | follow(Place) | switch_to(Round) | new_tower | back
 
 const moves: List<Move> = [
   :tap(4), :tap(5), :tap(6), :clear, :race, :race, :race, :reload, :follow((:rush, 1)),
-  :follow((:rush, 2)), :switch_to(:rush), :switch_to(:oddball),
+  :follow((:rush, 2)), :switch_to(:rush), :switch_to(:oddball), :new_tower, :back, :back,
 ]
 
 fn link(place: Place) -> Text { "/?round={place.0.number()}&tower={place.1}" }
@@ -41,9 +48,9 @@ fn points(place: Place, meters: Int) -> Int {
   score.compare(curve_of(meters), curve.traced_by(place.0.tower(place.1))).points
 }
 
-fn Browser.open(edit self, place: Place) -> Screen {
+fn Browser.open(edit self, place: Place, left: [Place] = []) -> Screen {
   @last_towers[place.0] = place.1
-  Screen { place, sketch: @sketches.get(place) else none, entry: @first_races.get(place) }
+  Screen { place, sketch: @sketches.get(place) else none, entry: @first_races.get(place), left }
 }
 
 fn Browser.stars_in(self, round: Round) -> Int {
@@ -74,7 +81,7 @@ fn Browser.play(edit self, edit screen: Screen, tab: BrowserTab, move: Move) {
     }
     :reload => {
       tab.reload()
-      screen = @open(screen.place)
+      screen = @open(screen.place, left: screen.left)
     }
     :follow(place) => {
       tab.visit(link(place))
@@ -83,7 +90,18 @@ fn Browser.play(edit self, edit screen: Screen, tab: BrowserTab, move: Move) {
     :switch_to(round) => if round != screen.place.0 {
       tab.click(round_tab(round.title))
       @last_towers[screen.place.0] = screen.place.1
-      screen = @open((round, @last_towers.get(round) else tower_in_address(tab)))
+      screen = @open((round, @last_towers.get(round) else tower_in_address(tab)), left: screen.left)
+    }
+    :new_tower => {
+      tab.click("New tower")
+      place = (screen.place.0, tower_in_address(tab))
+      expect place != screen.place and not @first_races.has(place)
+      screen = @open(place, left: screen.left + [screen.place])
+    }
+    :back => if screen.left.pop() is some(place) {
+      tab.back()
+      if place.0 != screen.place.0 { @last_towers[screen.place.0] = screen.place.1 }
+      if place != screen.place { screen = @open(place, left: screen.left) }
     }
   }
 }
@@ -110,9 +128,7 @@ test "no work is lost and only first races count, whatever two windows do" with 
     if rng.chance(0.05) {
       start_over(tabs[window])
       browser = Browser { last_towers: browser.last_towers }
-      for edit screen in screens {
-        screen = Screen { place: screen.place, sketch: none, entry: none }
-      }
+      for edit screen in screens { screen = Screen { place: screen.place, left: screen.left } }
     } else {
       browser.play(edit screens[window], tabs[window], moves[rng.below(moves.size)])
     }

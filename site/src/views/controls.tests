@@ -27,3 +27,25 @@ test "a late click on Skip keeps the tower, and Back returns to it after Play ag
   expect tab.address() == "/?round=8&tower=3" and hourly_levels(tab) == [8.0, 4.0, 2.0]
   expect scores(tab) == ["33"]
 }
+
+test "nothing that leaves the tower comes where Skip was, in any window" {
+  set_time_limit(120s)
+  (round, onward) = each((5, "Next round"), (8, "Play again"))
+  tab = open_tab("/?round={round}&tower=3")
+  draw(tab, [(8.0, 4.0)])
+  if each(false, true) { draw(tab, [(9.0, 6.0)]) }
+  tab.click("Race!")
+  tab.click("Skip")
+  for (width, height) in [
+    (320, 568), (390, 800), (600, 900), (760, 500), (770, 900), (900, 700), (1280, 800),
+    (1920, 1080),
+  ] {
+    tab.resize(width, height)
+    tab.press_in("Replay", "enter")
+    tab.scroll_by(css(".race"), 0.0, 5000.0)
+    skip = tab.bounding_box("Skip")
+    tab.press("enter")
+    ways_out = [onward, "New tower", css("[role=tab]")].flat_map(it => tab.bounding_boxes(it))
+    expect not ways_out.any(box => box.overlaps(skip))
+  }
+}
