@@ -42,15 +42,35 @@ pub fn update(make_change: fn(edit Attempt)) {
   if @attempt.sketch != before { saves.keep_sketch(@round, @number, @attempt.sketch) }
 }
 
+fn link_to(round: Round, number: TowerNumber) -> Href { "?round={round.number()}&tower={number}" }
+
 task keep_address {
   restart on @round, @number
 
-  router.replace("?round={@round.number()}&tower={@number}")
+  router.replace(link_to(@round, @number))
   saves.keep_last_tower(@round, @number)
+}
+
+task follow_back_and_forward {
+  restart on router.url
+
+  linked = (linked_round(), linked_number() else return)
+  if linked != (@round, @number) { open(linked.0, linked.1) }
+}
+
+// Back can also bring out a page that the browser had frozen, and the work may have moved on since.
+task follow_return {
+  loop {
+    await Window.wait_for(["pageshow"])
+    open(@round, @number)
+  }
 }
 
 fn open(round: Round, number: TowerNumber) {
   pad.finish_stroke()
+
+  // Another window may have opened some other tower of the round that's being left.
+  saves.keep_last_tower(@round, @number)
   @round = round
   @number = number
   @attempt = saved_attempt(round, number)
@@ -58,14 +78,13 @@ fn open(round: Round, number: TowerNumber) {
 }
 
 pub fn go_to(next: Round) {
-  if next == @round { return }
-
-  // Another window may have opened some other tower of this round.
-  saves.keep_last_tower(@round, @number)
-  open(next, tower_for(next))
+  if next != @round { open(next, tower_for(next)) }
 }
 
-pub fn new_tower() { open(@round, pick_tower(@round, @number)) }
+pub fn new_tower() {
+  open(@round, pick_tower(@round, @number))
+  router.step(link_to(@round, @number))
+}
 
 pub action start_over() {
   skip if running

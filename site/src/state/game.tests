@@ -93,3 +93,20 @@ test "a race that's under way in any window brings nothing back after Start over
   racing.reload()
   expect racing.count(css(".sketched, .traced, .earned")) == 0
 }
+
+test "Back and Forward go through each new tower, and leaving a race that way acts as Skip" {
+  tab = open_barrel()
+  tap_the_true_curve(tab)
+  tab.click("Race!")
+  tab.press_in("New tower", "enter")
+  second = tab.address()
+  tab.press("enter")
+  tab.back()
+  expect tab.address() == second
+  draw(tab, [(8.0, 6.0)])
+  tab.click("Race!")
+  tab.back()
+  expect tab.address() == "/?round=5&tower=1" and scores(tab) == ["100"]
+  tab.forward()
+  expect tab.address() == second and scores(tab).size == 1 and tab.texts(css(".clock")) == ["10:00"]
+}

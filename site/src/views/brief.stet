@@ -23,6 +23,13 @@ pub view Brief() {
   var shows_help = false
   var shows_figures = false
 
+  // Back can change the tower under the dialog, which mustn't give away that one's answer.
+  task close_figures {
+    run while race.phase != :reviewing
+
+    @shows_figures = false
+  }
+
   <div class="brief">
     <p>{advice(game.round)}</p>
     <div class="tools">

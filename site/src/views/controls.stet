@@ -32,7 +32,7 @@ pub view Controls() {
         <Icon name={icons.eraser}/>"Clear"
       </button>
     </div>
-    <div class="group">
+    <div class="racing">
       <RaceButton/>
       if race.phase == :reviewing { <OnwardButton/> }
     </div>

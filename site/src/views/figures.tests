@@ -20,3 +20,13 @@ test "the numbers are offered only after the race, and give every twenty minutes
   tab.click("Numbers")
   expect tab.texts(css("tbody tr"))[6] == "8:00 187,200 93,600 4.00 m –"
 }
+
+test "going Back under the numbers doesn't give away an unraced tower's" with test_tabs {
+  tab = open_barrel()
+  tab.click("New tower")
+  draw(tab, [(8.0, 6.0)])
+  race_to_the_end(tab)
+  tab.click("Numbers")
+  tab.back()
+  expect tab.address() == "/?round=5&tower=1" and tab.count(css("tbody tr")) == 0
+}
