@@ -1,0 +1,29 @@
+import test_tabs { BrowserTab, css, open_blank_tab, open_tab }
+import ../steps { draw, open_barrel, race_to_the_end, tap_the_true_curve }
+
+with test_tabs
+
+fn scroll_to_the_game(tab: BrowserTab) { tab.scroll_by(css(".coach"), 0.0, 5000.0) }
+
+// Each part that matters is wholly in the window, and none lies over another.
+fn expect_all_in_view(tab: BrowserTab, width: Int, height: Int) {
+  boxes = tab.bounding_boxes(css(".scene, .chart, .coach, .score, .controls button, .save-notice"))
+  for i, box in boxes {
+    expect box.x >= 0.0 and box.x + box.width <= F64(width)
+    expect box.y >= 0.0 and box.y + box.height <= F64(height)
+    expect not boxes[..i].any(other => other.overlaps(box))
+  }
+}
+
+test "a phone shows the towers, the chart, the coach, the score and the buttons at once" {
+  tab = open_barrel()
+  tab.resize(390, 800)
+  scroll_to_the_game(tab)
+  draw(tab, [(7.0, 4.0)])
+  draw(tab, [(8.0, 6.0)])
+  expect tab.has_text(css(".coach"), "Impossible from 7:00 to 8:00") and tab.is_visible("Race!")
+  expect_all_in_view(tab, 390, 800)
+  race_to_the_end(tab)
+  expect tab.is_visible(css(".score"))
+  expect_all_in_view(tab, 390, 800)
+}
