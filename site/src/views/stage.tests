@@ -27,3 +27,35 @@ test "a phone shows the towers, the chart, the coach, the score and the buttons 
   expect tab.is_visible(css(".score"))
   expect_all_in_view(tab, 390, 800)
 }
+
+test "it all stays in view on a phone without another scroll, whatever the page has to say" {
+  set_time_limit(120s)
+  (width, height) = each((390, 800), (360, 740), (430, 900))
+  tab = open_blank_tab()
+  tab.set_storage_full(each(false, true))
+  tab.visit(each("/?round=5&tower=1", "/?round=8&tower=3"))
+  tab.resize(width, height)
+  scroll_to_the_game(tab)
+  chart = tab.bounding_box(css(".chart"))
+  expect_all_in_view(tab, width, height)
+
+  // Before the race and after it, the curve is possible, and impossible in each way.
+  for _ in 0..2 {
+    for corners in [
+      [(7.0, 6.0), (7.5, 6.0), (9.0, 2.0), (9.5, 2.0)],
+      [(7.0, 6.0), (8.0, 8.0), (9.0, 0.0)],
+      [(7.0, 10.0), (8.0, 4.0), (9.0 + 2.0 / 3.0, 3.9)],
+      [(7.0, 9.0), (8.0, 6.0), (10.0, 0.0)],
+    ] {
+      draw(tab, corners)
+      expect_all_in_view(tab, width, height)
+    }
+
+    for _ in 0..2 {
+      tab.click(css(".race"))
+      expect_all_in_view(tab, width, height)
+    }
+  }
+
+  expect tab.bounding_box(css(".chart")) == chart
+}
