@@ -18,9 +18,18 @@ h1 { margin: 0; font-size: 1.5rem }
 .below { display: flex; flex-wrap: wrap; align-items: center; gap: 8px 20px; min-height: 60px }
 
 @media (max-width: 760px) {
-  main { max-width: 520px; padding: 8px 8px 20px }
+  /* stage.css gives the towers whatever height is left once this has its room. */
+  main { max-width: 520px; padding: 8px 8px 0; --room-below: 192px }
+  .round { gap: 6px }
 
-  /* This lets the buttons stick to the window all the way up the round. */
-  .round { display: flex; flex-direction: column }
-  .below { display: contents }
+  /* The buttons come first, so that no words can move them. The room for the score is kept free. */
+  .below {
+    display: grid;
+    grid-template-areas: "tools race" "score onward";
+    grid-template-columns: minmax(0, 1fr) 7em;
+    align-content: start;
+    gap: 0 6px;
+    min-height: var(--room-below);
+    font-size: 0.875rem;
+  }
 }

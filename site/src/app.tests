@@ -80,8 +80,9 @@ test "the keys undo and redo, but not during a race" {
 test "a phone shows all of the page's width, with the race button in reach" {
   tab = open_barrel()
   tab.resize(360, 740)
+  tab.scroll_by(css("h1"), 0.0, 5000.0)
   button = tab.bounding_box("Race!")
-  expect button.y + button.height <= 740.0
+  expect button.y + button.height <= 740.0 and tab.bounding_box(css(".real .scene")).y >= 0.0
   draw(tab, [(8.0, 4.0)])
   race_to_the_end(tab)
   expect hourly_levels(tab) == [8.0, 4.0, 2.0]

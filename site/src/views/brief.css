@@ -5,5 +5,7 @@ p { margin: 0; font: 1.1rem/1.3 var(--font-heading) }
 @media (max-width: 760px) {
   .brief { flex-direction: column; align-items: start }
   p { font-size: 1.05rem }
-  button { gap: 4px; padding-inline: 4px }
+  .tools { justify-content: space-between; width: 100% }
+  button { padding-inline: 4px }
+  button :global(svg) { display: none }
 }

@@ -4,5 +4,6 @@ span { color: var(--muted-foreground) }
 .warns b { color: light-dark(var(--impossible), #ff8fb1) }
 
 @media (max-width: 760px) {
-  .coach { flex: none }
+  .coach { grid-column: 1 / -1; padding-top: 4px; line-height: 1.25 }
+  b { font-size: 1em }
 }

@@ -4,15 +4,12 @@
 /* The way onward has a place of its own, so that a late click on Skip can't land on it. */
 .racing { display: grid; grid-template-columns: 7.5em 8.5em; gap: 6px }
 
-/* On a phone the buttons stay in reach, so that a race can start with the towers in view. */
 @media (max-width: 760px) {
-  .controls {
-    position: sticky;
-    bottom: 0;
-    width: 100%;
-    padding: 6px 0;
-    background: var(--background);
-  }
-
-  .racing { grid-template-columns: 1fr 1fr; width: 100% }
+  .controls, .racing { display: contents }
+  .group { grid-area: tools; gap: 4px }
+  .race { grid-area: race }
+  .onward { grid-area: onward }
+  button:not(.icon) { gap: 4px; padding-inline: 6px; font-size: 1em }
+  .group button:not(.icon) { padding-inline: 8px }
+  .group button:not(.icon) :global(svg) { display: none }
 }

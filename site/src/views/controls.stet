@@ -41,11 +41,11 @@ pub view Controls() {
 
 view OnwardButton() {
   if game.round.next() is some(next) {
-    <button class="primary" on.click={game.go_to(next)}>
+    <button class="onward primary" on.click={game.go_to(next)}>
       "Next round"<Icon name={icons.arrow_right}/>
     </button>
   } else {
-    <button class="primary" on.click={game.new_tower()}>"Play again"</button>
+    <button class="onward primary" on.click={game.new_tower()}>"Play again"</button>
   }
 }
 

@@ -13,3 +13,9 @@ b { display: block; color: color-mix(in srgb, var(--liquid) 45%, white) }
   .gauge { gap: 8px; padding: 0 8px; font-size: 0.9em }
   svg { width: 44px }
 }
+
+@media (max-width: 760px) {
+  .gauge { height: 44px; font-size: 12px }
+  svg { width: 36px }
+  p { line-height: 14px }
+}

@@ -25,3 +25,8 @@ input {
 @container (max-width: 470px) {
   .amount b { display: block }
 }
+
+@media (max-width: 760px) {
+  .ledger { gap: 0; height: 54px; padding: 0 0 4px; font-size: 12px; line-height: 13px }
+  input { height: 20px }
+}

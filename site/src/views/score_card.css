@@ -7,6 +7,13 @@ small { display: block; line-height: 1.2; color: var(--muted-foreground) }
 .score .stars { font-size: 1.4rem }
 .earned { color: #f0a500 }
 
+@media (max-width: 760px) {
+  .score { grid-area: score; gap: 6px; height: 54px }
+  .points { font-size: 2.1rem }
+  .score .stars { font-size: 1.15rem }
+  small { font-size: 0.75rem }
+}
+
 @media (prefers-reduced-motion: no-preference) {
   .points, .score .earned { display: inline-block; animation: pop 0.4s backwards }
   .score .earned:nth-child(1) { animation-delay: 0.2s }

@@ -11,8 +11,16 @@
 
 .desk { display: grid; grid-template: auto 1fr / minmax(0, 1fr); container-type: inline-size }
 
-/* On a phone the towers stand side by side, and the chart has the whole width below them. */
+/* On a phone the towers stand side by side, and the chart has the whole width below them. They shrink
+   until it all fits in the window. The gauges, the ledger and a gap take 104px. */
 @media (max-width: 760px) {
-  .stage { grid-template-columns: minmax(0, 1fr) minmax(0, 1fr); --label-size: 18px }
+  .stage {
+    --label-size: 18px;
+    --chart-height: calc((min(100vw, 520px) - 16px) * 540 / 640);
+    --height-left: calc(100svh - var(--chart-height) - var(--room-below) - 104px);
+    --scene-height: clamp(150px, var(--height-left), var(--chart-height));
+    grid-template-columns: minmax(0, 1fr) minmax(0, 1fr);
+  }
+
   .desk { grid-area: 2 / 1 / 3 / 3 }
 }

@@ -1,5 +1,5 @@
-import test_tabs { BrowserTab, css, open_blank_tab, open_tab }
-import ../steps { draw, open_barrel, race_to_the_end, tap_the_true_curve }
+import test_tabs { BrowserTab, css, open_blank_tab }
+import ../steps { draw, open_barrel, race_to_the_end }
 
 with test_tabs
 
@@ -32,6 +32,7 @@ test "it all stays in view on a phone without another scroll, whatever the page 
   set_time_limit(120s)
   (width, height) = each((390, 800), (360, 740), (430, 900))
   tab = open_blank_tab()
+  tab.add_touch_screen()  // This makes the buttons larger.
   tab.set_storage_full(each(false, true))
   tab.visit(each("/?round=5&tower=1", "/?round=8&tower=3"))
   tab.resize(width, height)

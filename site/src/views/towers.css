@@ -22,7 +22,11 @@
 .ruler text { dominant-baseline: central }
 
 @media (max-width: 760px) {
-  .ruler { display: inline }
+  .scene { height: var(--scene-height) }
+  .ruler { display: inline; font-size: 28px }
+  .too-wide { font-size: 28px }
+  .sign { transform: scale(1.3); transform-origin: 0 242px }
+  .sign text { font-size: 22px }
 }
 
 @media (prefers-reduced-motion: no-preference) {

@@ -10,13 +10,13 @@ pub view Town(drawn: Int, is_rushing: Bool) {
   <g class="town" class.rushing={is_rushing}>
     <path
       class="hills"
-      d="M -170 {ground_y} v -46 q 50 -34 120 -4 t 120 -6 t 100 10 V {ground_y} Z"
+      d="M -500 {ground_y} v -46 H -170 q 50 -34 120 -4 t 120 -6 t 100 10 H 500 V {ground_y} Z"
     />
     <House x={-132.0} height={26.0} color="#f2c879"/>
     <House x={-92.0} height={36.0} color="#f4efe4"/>
     <House x={92.0} height={28.0} color="#e9a58f"/>
     <House x={132.0} height={38.0} color="#f4efe4"/>
-    <rect class="ground" x="-170" y={ground_y} width="340" height="30"/>
+    <rect class="ground" x="-500" y={ground_y} width="1000" height="30"/>
     <g transform="translate(0 {floor_y})">
       <path class="legs" d="M -40 4 L -56 76 M 40 4 L 56 76"/>
       <path class="braces" d="M -40 4 L 48 40 H -48 L 40 4 M -48 40 L 56 76 M 48 40 L -56 76"/>
