@@ -22,6 +22,7 @@ test "a phone shows the towers, the chart, the coach, the score and the buttons 
   draw(tab, [(7.0, 4.0)])
   draw(tab, [(8.0, 6.0)])
   expect tab.has_text(css(".coach"), "Impossible from 7:00 to 8:00") and tab.is_visible("Race!")
+  expect tab.has_text(css(".yours .sign"), "No tower fits")
   expect_all_in_view(tab, 390, 800)
   race_to_the_end(tab)
   expect tab.is_visible(css(".score"))
