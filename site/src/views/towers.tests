@@ -77,3 +77,16 @@ test "a hollow tower's surface is a ring, and the sketched tower has the same sh
   race_to_the_end(tab)
   expect points_of(tab, ".yours .shaft") == points_of(tab, ".real .shaft")
 }
+
+test "the site says that no tower fits just when the curve is marked impossible, in every phase" {
+  tab = open_barrel()
+  draw(tab, [(7.0, 6.0)])
+  draw(tab, [(8.0, each(4.0, 6.0, 8.0))])
+  for step in ["Undo", "Redo", "Race!", "Skip", "Clear", "Undo", "Replay", "New tower", "Help"] {
+    is_marked = tab.count(css(".impossible")) > 0
+    expect (tab.count(css(".sign"), showing: "No tower fits") == 1) == is_marked
+    expect tab.is_visible("Can't be built") == is_marked
+    if is_marked { expect tab.count(css(".yours .wall")) == 0 }
+    tab.click(step)
+  }
+}
