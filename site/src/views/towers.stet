@@ -32,21 +32,25 @@ pub view RealTower() {
 
 pub view YourTower() {
   <div class="yours plot">
-    if race.phase == :sketching or pad.drawing.is_blank() {
-      <Scene label="An empty building site" is_flowing={false}>
-        <Site
-          heading="?"
-          lines={["Race, and the tower", "that your curve describes", "is built here."]}
-        />
-      </Scene>
-      <IdleGauge title="Your tower" note="Not built yet"/>
-    } else if pad.built is some(built) {
-      <BuiltTower built={built}/>
-    } else {
-      <Scene label="No tower fits your curve" is_flowing={false}>
-        <Site heading="×" lines={["No tower fits a curve", "that doesn't fall", "all the way."]}/>
-      </Scene>
-      <IdleGauge title="Your tower" note="Can't be built"/>
+    match pad.built {
+      none => {
+        <Scene label="No tower fits your curve" is_flowing={false}>
+          <Site heading="×" lines={["No tower fits a curve", "that doesn't fall", "all the way."]}/>
+        </Scene>
+        <IdleGauge title="Your tower" note="Can't be built"/>
+      }
+      some(built) if race.phase != :sketching and not pad.drawing.is_blank() => {
+        <BuiltTower built={built}/>
+      }
+      else => {
+        <Scene label="An empty building site" is_flowing={false}>
+          <Site
+            heading="?"
+            lines={["Race, and the tower", "that your curve describes", "is built here."]}
+          />
+        </Scene>
+        <IdleGauge title="Your tower" note="Not built yet"/>
+      }
     }
   </div>
 }
