@@ -46,6 +46,12 @@ class OutlineTests(unittest.TestCase):
     def test_the_barrel_is_dashed_on_its_upright_sides(self):
         self.assert_dashed_all_round("/?round=5&tower=1")
 
+    def test_towers_of_every_round_are_dashed_all_round(self):
+        for round_number in range(1, 9):
+            for tower in [2, 494, 999]:
+                with self.subTest(round=round_number, tower=tower):
+                    self.assert_dashed_all_round(f"/?round={round_number}&tower={tower}")
+
 
 if __name__ == "__main__":
     unittest.main()
