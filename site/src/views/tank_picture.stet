@@ -55,9 +55,22 @@ pub view TankPicture(shown: Tower, level: Level, name: Literal) {
   </g>
 }
 
+// Leaves out the points along an upright side. If an outline is a perfect rectangle, Chromium starts
+// the dashes afresh at each point, and these are so close that the side would be solid.
+fn corners_of(wall: [(F64, F64)]) -> List<(F64, F64)> {
+  radii = wall.map(((x, _)) => x.round_to(2))
+  var corners = List<(F64, F64)>()
+  for i, point in wall {
+    is_midway = 0 < i < wall.size - 1 and radii[i - 1] == radii[i] and radii[i] == radii[i + 1]
+    if not is_midway { corners.push(point) }
+  }
+
+  corners
+}
+
 // Just the wall, to lay over another tower.
 pub view Outline(shown: Tower) {
-  <polygon class="outline" points={stripe(wall_of(shown), -1.0, 1.0)}/>
+  <polygon class="outline" points={stripe(corners_of(wall_of(shown)), -1.0, 1.0)}/>
 }
 
 view ShaftPicture(shaft: Shaft) {
