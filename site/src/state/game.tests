@@ -26,6 +26,7 @@ test "a reload doesn't buy a second first race" {
   race_to_the_end(tab)
   tab.reload()
   expect scores(tab) == ["39"] and hourly_levels(tab, ".traced") == [10.0, 4.0, 2.0]
+  expect tab.texts(css(".key text")) == ["Real", "Yours"]
   tap_the_true_curve(tab)
   tab.click("Replay")
   tab.click("Skip")
