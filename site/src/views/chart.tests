@@ -184,3 +184,23 @@ test "nothing that a stroke changes can move the chart, in any window, before or
   tab.pointer_up()
   expect hourly_levels(tab) == [10.0, 4.0, 2.0]
 }
+
+test "whenever the real line shows, a key names each line, clear of the chart's other words" {
+  (width, height) = each((390, 800), (1280, 800))
+  tab = open_barrel()
+  tab.resize(width, height)
+  draw(tab, [(8.0, 6.0)])
+  expect tab.count(css(".key, .traced")) == 0
+  for step in ["Race!", "Skip", "Clear", "Undo", "Replay", "Skip"] {
+    tab.click(step)
+    names: List<Text> = if tab.count(css(".sketched")) == 1 { ["Real", "Yours"] } else { ["Real"] }
+    expect tab.count(css(".traced")) == 1 and tab.texts(css(".key text")) == names
+  }
+
+  expect tab.texts(css(".key .real")) == ["Real"] and tab.texts(css(".key .yours")) == ["Yours"]
+  aim(tab, 10.0, 11.0)
+  key = tab.bounding_box(css(".key"))
+  expect not tab.bounding_boxes(css(".heading, .tip-text, .spotlight")).any(it => it.overlaps(key))
+  tab.click("New tower")
+  expect tab.count(css(".key, .traced")) == 0
+}
