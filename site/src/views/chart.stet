@@ -10,7 +10,7 @@ import ./graph_paper { DemandStrip, GraphPaper }
 import ./ink { Ink }
 import ./pointer { is_pressed, path_of, point_of }
 import ./scale { brim_y, chart_width, picture_height, plot_left }
-import ./trace { Runners, Spotlight, Trace }
+import ./trace { Key, Runners, Spotlight, Trace }
 import ./words { meters_text }
 
 fn touch_down(event: PointerEvent) {
@@ -76,6 +76,7 @@ pub view Chart() {
     if race.phase != :sketching {
       until = if race.phase == :racing { race.time } else { morning.length }
       <Trace real={game.real} sketched={@sketched} until={until}/>
+      <Key has_sketch={@sketched is not none}/>
     } else if pad.drawing.is_blank() {
       <Invitation/>
     }

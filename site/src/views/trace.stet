@@ -29,6 +29,16 @@ pub view Trace(real: Tower, sketched: Curve?, until: Second) {
   <polyline class="traced" points={points_text(@real_points[..@count])}/>
 }
 
+// Says which line is which. It's above the grid, where no curve can run through it.
+pub view Key(has_sketch: Bool) {
+  <g class="key">
+    <g class="real"><path d="M 304 27 h 20"/><text x="330" y="32">"Real"</text></g>
+    if has_sketch {
+      <g class="yours"><path d="M 384 27 h 20"/><text x="410" y="32">"Yours"</text></g>
+    }
+  </g>
+}
+
 // Frames the twenty minutes that the coach is talking about.
 pub view Spotlight(span: Span) {
   live left = x_of(time_of(span.from))
