@@ -35,11 +35,15 @@ fn saved_attempt(round: Round, number: TowerNumber) -> Attempt {
   Attempt(saves.sketch_of(round, number) else Sketch(), saves.first_race(round, number))
 }
 
-// A sketch is saved only when it changes, since another window may have saved a later one.
 pub fn update(make_change: fn(edit Attempt)) {
-  before = @attempt.sketch
+  (sketch, entry) = (@attempt.sketch, @attempt.entry)
   make_change(edit @attempt)
-  if @attempt.sketch != before { saves.keep_sketch(@round, @number, @attempt.sketch) }
+
+  // An Attempt's claims cover its methods, and this covers putting back an old copy of it.
+  if entry is not none and @attempt.entry != entry { panic("only the first race counts") }
+
+  // A sketch is saved only when it changes, since another window may have saved a later one.
+  if @attempt.sketch != sketch { saves.keep_sketch(@round, @number, @attempt.sketch) }
 }
 
 fn link_to(round: Round, number: TowerNumber) -> Href { "?round={round.number()}&tower={number}" }

@@ -1,7 +1,7 @@
 import test_tabs { BrowserTab, becomes_true, css, wait }
 import ../steps {
-  aim, draw, hourly_levels, number_in, open_barrel, points_of, race_to_the_end, round_tab, x_at,
-  y_at,
+  aim, draw, hourly_levels, number_in, open_barrel, points_of, race_to_the_end, round_tab, scores,
+  x_at, y_at,
 }
 
 with test_tabs
@@ -121,4 +121,15 @@ test "a race waits while its tab is hidden" {
   tab.show()
   wait(500ms)
   expect ledger(tab)[0].starts_with("6:")
+}
+
+test "Undo after a race takes back the point, and not the race" {
+  tab = open_barrel()
+  draw(tab, [(8.0, 6.0)])
+  race_to_the_end(tab)
+  if each(false, true) { tab.click("Undo") } else { tab.press("ctrl+z") }
+  expect tab.count(css(".dot, .sketched")) == 0 and scores(tab) == ["39"]
+  expect hourly_levels(tab, ".traced") == [10.0, 4.0, 2.0] and not tab.is_visible("Race!")
+  tab.click("Redo")
+  expect hourly_levels(tab) == [9.0, 6.0, 3.0] and scores(tab) == ["39"]
 }
