@@ -160,9 +160,18 @@ fn Sketch.add_tap(edit self, time: pen.Coordinate, level: Int) {
 // Irons out a shaky hand, by moving each level toward its neighbors.
 pub fn Sketch.smooth(edit self) {
   claim if (old self).curve().falls_throughout() { @curve().falls_throughout() }
+  claim every step in 0..step_count {
+    if is_wobble((old self).curve(), step) { @curve().levels[step + 1] < @curve().levels[step] }
+  }
 
   levels = @curve().levels
   for step in 1..step_count {
     @place(step, (levels[step - 1] + 2 * levels[step] + levels[step + 1]) / 4)
   }
+}
+
+// Whether the quarter of an hour around a step falls at least 4 mm further than that step rises.
+spec fn is_wobble(drawn: Curve, step: Int) -> Bool {
+  rise = drawn.levels[step + 1] - drawn.levels[step]
+  rise >= 0 and drawn.levels[max(step - 1, 0)] - drawn.levels[min(step + 2, step_count)] >= rise + 4
 }

@@ -69,3 +69,17 @@ test "smoothing mends a small wobble, and leaves a straight line alone" {
   sketch.smooth()
   expect sketch.curve() == diagonal(except: [(9, 9812), (10, 9625), (11, 9312)])
 }
+
+test "one smoothing mends a flat step or a small rise at any time of the morning" {
+  for step in 0..step_count {
+    for rise in [0, 100] {
+      var sketch = Sketch()
+      level = if step == step_count - 1 { 0 } else { 12_000 - 250 * step }
+      sketch.place(step, level)
+      sketch.place(step + 1, level + rise)
+      expect sketch.curve().impossible_stretches().map(it => it.from) == [step]
+      sketch.smooth()
+      expect sketch.curve().falls_throughout()
+    }
+  }
+}

@@ -121,3 +121,12 @@ test "the lesson says which way the tank differs from the sketch" {
   race_to_the_end(tab)
   expect remark(tab).contains("from 9:40 to 10:00. {expected}")
 }
+
+test "one Smooth mends a flat step late in the morning" {
+  tab = open_barrel()
+  draw(tab, [(9.0 + 20.0 / 60.0, 2.0)])
+  draw(tab, [(9.0 + 25.0 / 60.0, 2.0)])
+  expect remark(tab).starts_with("Impossible from 9:20 to 9:25.")
+  tab.click("Smooth")
+  expect remark(tab).starts_with("Some tower drains") and tab.count(css(".impossible")) == 0
+}
