@@ -1,0 +1,97 @@
+#!/usr/bin/env python3
+"""Tries saving against Chromium's real storage and its real Back, which a page test only imitates."""
+import time
+import unittest
+
+import harness
+from harness import Chart
+
+
+def setUpModule():
+    global browser
+    browser = harness.start()
+
+
+def wait_for(condition):
+    deadline = time.monotonic() + 20
+    while not browser.evaluate(f"Boolean({condition})"):
+        assert time.monotonic() < deadline, f"{condition} never came true"
+        time.sleep(0.02)
+
+
+def click(label):
+    button = f"[...document.querySelectorAll('button')].find(it => it.innerText == '{label}')"
+    wait_for(button)
+    browser.evaluate(f"{button}.click()")
+
+
+def tap(chart, corner):
+    chart.press(corner)
+    chart.release(corner)
+
+
+def race():
+    click("Race!")
+    click("Skip")
+
+
+def visit(address):
+    browser.evaluate("window.isLeft = true")
+    browser.call("Page.navigate", url=harness.site + address)
+    wait_for("!window.isLeft && document.querySelector('.chart')")
+
+
+class SavingTests(unittest.TestCase):
+    def test_a_frozen_page_that_back_brings_out_shows_the_latest_work(self):
+        chart = Chart()
+        visit("/?round=5")
+        tap(chart, (7, 10))
+        tap(chart, (8, 4))
+        race()
+        browser.evaluate("history.back()")
+        wait_for("window.isLeft && document.querySelector('.points')?.innerText == '100'")
+        self.assertEqual(chart.levels()[::12], [12, 10, 4, 2, 0])
+
+        browser.evaluate("history.forward()")
+        wait_for("!window.isLeft")
+        click("Start over")
+        click("Forget it all")
+        wait_for("!document.querySelector('.points')")
+        browser.evaluate("history.back()")
+        wait_for("window.isLeft && !document.querySelector('.sketched, .traced, .earned')")
+
+    def test_every_tower_can_be_raced_and_kept_and_then_forgotten(self):
+        chart = Chart()
+        chart.press((6, 12))
+        chart.drag_slowly([(9.9, 10.1)])
+        chart.release((9.9, 10.1))
+        race()
+        count = browser.evaluate("""
+            for (const round of 'drums funnel waist oddball rush busy hollow finale'.split(' '))
+                for (let tower = 1; tower <= 999; tower++)
+                    for (const kind of ['sketch', 'race'])
+                        localStorage[`${kind}/${round}/${tower}`] = localStorage[`${kind}/rush/1`];
+            Object.keys(localStorage).filter(key => key.startsWith('race/')).length""")
+        self.assertEqual(count, 7992)
+
+        visit("/?round=8&tower=999")
+        click("Play again")
+        wait_for("!location.search.endsWith('=999') && document.querySelector('.points')")
+        click("Start over")
+        click("Forget it all")
+        wait_for("Object.keys(localStorage).every(key => !/^(sketch|race)/.test(key))")
+
+    def test_play_goes_on_when_the_storage_is_really_full(self):
+        chart = Chart()
+        browser.evaluate("""
+            for (let size = 1 << 22, count = 0; size > 0; )
+                try { localStorage[count++] = 'x'.repeat(size) } catch { size >>= 1 }""")
+        tap(chart, (7, 10))
+        tap(chart, (8, 4))
+        race()
+        wait_for("document.querySelector('.points')?.innerText == '100'")
+        wait_for("document.querySelector('.save-notice')")
+
+
+if __name__ == "__main__":
+    unittest.main()
