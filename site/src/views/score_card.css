@@ -8,7 +8,7 @@ small { display: block; line-height: 1.2; color: var(--muted-foreground) }
 .earned { color: #f0a500 }
 
 @media (max-width: 760px) {
-  .score { grid-area: score; gap: 6px; height: 54px }
+  .score { grid-area: score; gap: 6px; min-height: 54px }
   .points { font-size: 2.1rem }
   .score .stars { font-size: 1.15rem }
   small { font-size: 0.75rem }
