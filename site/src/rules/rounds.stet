@@ -40,7 +40,11 @@ pub fn new_towers(raced: [TowerNumber], leaving: TowerNumber?) -> List<TowerNumb
   if unraced.is_empty() { others } else { unraced }
 }
 
-pub fn tower_numbers() -> List<TowerNumber> { List.filled_by(last_tower_number, i => i + 1) }
+pub fn tower_numbers() -> List<TowerNumber> {
+  claim every number in 1..=999 { result.get(number - 1) == number }
+
+  List.filled_by(last_tower_number, i => i + 1)
+}
 
 // The same round and number always give the same tower, so that a class can share one.
 pub fn Round.tower(self, number: TowerNumber) -> Tower {

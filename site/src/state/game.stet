@@ -104,8 +104,8 @@ pub action start_over() {
   }
 }
 
-// Every window drops what it's showing after a Start over, even a stroke or a race that's under
-// way.
+// This sets the clock as the page loads. After a Start over, it has every window drop what it's
+// showing, even a stroke or a race that's under way.
 task follow_restarts {
   restart on saves.restart_count
 

@@ -21,7 +21,6 @@ pub live has_failed = @slot.has_failed or not @unsaved.is_empty()
 
 // This changes at each Start over, which is how the other windows hear of it.
 live restarts = storage.slot("restarts", 0, shows_notice: false, on.outside_change: drop_unsaved())
-
 pub live restart_count = @restarts.value
 
 fn sketch_key(round: Round, number: TowerNumber) -> Text { "sketch/{round.name}/{number}" }

@@ -55,8 +55,8 @@ pub view TankPicture(shown: Tower, level: Level, name: Literal) {
   </g>
 }
 
-// Leaves out the points along an upright side. If an outline is a perfect rectangle, Chromium starts
-// the dashes afresh at each point, and these are so close that the side would be solid.
+// Leaves out the points along an upright side. If an outline is a perfect rectangle, Chromium
+// starts the dashes afresh at each point, and these are so close that the side would be solid.
 fn corners_of(wall: [(F64, F64)]) -> List<(F64, F64)> {
   radii = wall.map(((x, _)) => x.round_to(2))
   var corners = List<(F64, F64)>()
