@@ -1,5 +1,7 @@
-// Towers and curves that are simple enough to work out by hand.
+// Towers and curves that are simple enough to work out by hand, and designs of every kind.
+import random { Rng }
 import ./curve { Curve }
+import ./design { Bore, Design, Radius, Surge }
 import ./morning { Demand, Rush }
 import ./tank { Mark, Tank }
 import ./tower { Shaft, Tower }
@@ -27,4 +29,32 @@ pub fn diagonal(except: [(Int, Int)] = []) -> Curve {
   var levels = List.filled_by(49, step => tank.Level(12_000 - 250 * step))
   for (step, level) in except { levels[step] = level }
   Curve { levels }
+}
+
+pub fn designed(
+  wall: [Int],
+  is_curved: Bool = false,
+  shaft: (Int, Int) = (0, 0),
+  rush: Surge? = none,
+) -> Design {
+  bore = Bore { floor: shaft.0, brim: shaft.1 }
+  Design.of(wall.map(it => Radius(it)), is_curved, bore, rush) else panic("it breaks a limit")
+}
+
+// Any design can come of this, and the limits come often.
+pub fn random_design(edit rng: Rng) -> Design {
+  (floor, brim) = (often_extreme(edit rng, 0, 37), often_extreme(edit rng, 0, 37))
+  wall = List.filled_by(7, knot => {
+    often_extreme(edit rng, max(10, (floor * (6 - knot) + brim * knot + 5) / 6 + 3), 40)
+  })
+
+  from = often_extreme(edit rng, 0, 11)
+  until = often_extreme(edit rng, from + 1, min(from + 6, 12))
+  surge = Surge { from, until, factor: rng.between(2, 5) }
+  rush = if rng.chance(0.7) { some(surge) } else { none }
+  designed(wall, is_curved: rng.chance(0.5), shaft: (floor, brim), rush: rush)
+}
+
+fn often_extreme(edit rng: Rng, low: Int, high: Int) -> Int {
+  [low, high, rng.between(low, high), rng.between(low, high)][rng.below(4)]
 }

@@ -1,0 +1,76 @@
+// A design is a tower that someone has made. Its radii are in tenths of a meter.
+import ./morning { Second }
+
+// The wall is given at seven heights, which are counted from the floor.
+pub const top_knot = 6
+pub const knot_spacing = 2000
+pub type Knot = Int where 0 <= it <= top_knot
+
+pub const narrowest = 10
+pub const widest = 40
+pub type Radius = Int where narrowest <= it <= widest
+
+const clearance = 3
+pub const widest_shaft = widest - clearance
+pub type ShaftRadius = Int where 0 <= it <= widest_shaft
+
+// The shaft's radii. Two zeros mean that there's none.
+pub data Bore { floor: ShaftRadius = 0, brim: ShaftRadius = 0 }
+
+// The shaft's radius at a knot's height, which is a whole number only in sixtieths of a meter.
+pub fn Bore.sixtieths_at(self, knot: Knot) -> Int { @floor * (top_knot - knot) + @brim * knot }
+
+// The wall's least radius that leaves room round the shaft.
+fn Bore.needs(self, knot: Knot) -> Int { @sixtieths_at(knot).ceil_div(6) + clearance }
+
+fn Bore.fits_in(self, wall: [Radius]) -> Bool {
+  require wall.size == top_knot + 1
+
+  every knot in 0..=top_knot { wall[knot] >= @needs(knot) }
+}
+
+// Counts the twenty minutes that have passed.
+pub const last_tick = 12
+pub type Tick = Int where 0 <= it <= last_tick
+
+pub fn time_of(tick: Tick) -> Second { tick * 20 * 60 }
+
+pub const longest_rush = 6
+pub type Factor = Int where 2 <= it <= 5
+
+// A rush, in which the town draws `factor` times its usual rate.
+pub data Surge { from: Tick, until: Tick, factor: Factor }
+  where from < until <= from + longest_rush
+
+pub type Design {
+  pub readonly wall: List<Radius>,
+  pub readonly is_curved: Bool = false,
+  pub readonly shaft: Bore = Bore {},
+  pub readonly rush: Surge? = none,
+}
+  claim are_within_limits(@wall, @shaft)
+  claim if @rush is some(it) {
+    0 < time_of(it.until) - time_of(it.from) <= 2 * 3600 and 2 <= it.factor <= 5
+  }
+
+// The numbers are README.md's. The wall is 1.0 to 4.0 m, and at least 0.3 m outside the shaft.
+pub spec fn are_within_limits(wall: [Radius], shaft: Bore) -> Bool {
+  wall.size == 7
+    and (every knot in 0..7 {
+      10 <= wall[knot] <= 40 and 6 * (wall[knot] - 3) >= shaft.floor * (6 - knot) + shaft.brim * knot
+    })
+}
+
+pub fn barrel() -> Design { Design { wall: List.filled(top_knot + 1, Radius(30)) } }
+
+pub fn Design.of(take wall: List<Radius>, is_curved: Bool, shaft: Bore, rush: Surge?) -> Design? {
+  claim (result is not none) == are_within_limits(wall, shaft)
+  claim if result is some(it) {
+    it.wall == wall and it.is_curved == is_curved and it.shaft == shaft and it.rush == rush
+  }
+
+  if wall.size != top_knot + 1 or not shaft.fits_in(wall) { return none }
+  Design { wall, is_curved, shaft, rush }
+}
+
+pub fn Design.is_upright(self) -> Bool { @wall.all(radius => radius == @wall[0]) }
