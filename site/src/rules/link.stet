@@ -1,0 +1,99 @@
+// A design, as the query of a link: wall=3,3,2.5,1.5,2.5,3,3&curved=1&shaft=0.5,1&rush=7:00-8:00x4
+import url { Param }
+import ./design { Bore, Design, Factor, Radius, ShaftRadius, Surge, Tick }
+import ./morning { clock_text }
+
+pub type Part = wall | curved | shaft | rush
+pub type Fault = invalid | repeated | without_wall
+
+// Why a link opens no tower.
+pub data Refusal { part: Part, fault: Fault }
+
+// Each design has just one spelling here, however its link was written.
+pub fn query_of(plan: Design) -> Text {
+  var query = "wall={radii_text(plan.wall)}"
+  if plan.is_curved { query.add("&curved=1") }
+  if plan.shaft != Bore {} {
+    query.add("&shaft={tenths_text(plan.shaft.floor)},{tenths_text(plan.shaft.brim)}")
+  }
+
+  if plan.rush is some(it) {
+    query.add("&rush={tick_text(it.from)}-{tick_text(it.until)}x{it.factor}")
+  }
+
+  query
+}
+
+fn radii_text(radii: [Radius]) -> Text { radii.map(it => tenths_text(it)).join(",") }
+
+fn tenths_text(tenths: Int) -> Text {
+  if tenths % 10 == 0 { "{tenths / 10}" } else { "{tenths / 10}.{tenths % 10}" }
+}
+
+pub fn tick_text(tick: Tick) -> Text { clock_text(design.time_of(tick)) }
+
+// This is none if the query has no part of a design.
+pub fn design_in(query: Str) -> Design? {
+  params = url.parse_query(query)
+  first = Part.all.first_where(part => params.any(it => it.name == part.name)) else return none
+  if first != :wall { fail Refusal { part: first, fault: :without_wall } }
+
+  wall = read_wall(value_of(params, :wall) else "") else fail invalid(:wall)
+  is_curved = read_flag(value_of(params, :curved) else "0") else fail invalid(:curved)
+  shaft = read_shaft(value_of(params, :shaft) else "0,0") else fail invalid(:shaft)
+  var rush: Surge? = none
+  if value_of(params, :rush) is some(text) { rush = read_rush(text) else fail invalid(:rush) }
+  Design.of(wall, is_curved, shaft, rush) else fail invalid(:shaft)
+}
+
+fn invalid(part: Part) -> Refusal { Refusal { part, fault: :invalid } }
+
+fn value_of(params: [Param], part: Part) -> Text? {
+  if params.count(it => it.name == part.name) > 1 { fail Refusal { part, fault: :repeated } }
+  params.first_where(it => it.name == part.name)?.value
+}
+
+fn read_wall(text: Str) -> List<Radius>? {
+  var wall = List<Radius>()
+  for radius in text.split(',') { wall.push(try Radius.of(try read_tenths(radius))) }
+  if wall.size == design.top_knot + 1 { wall } else { none }
+}
+
+fn read_flag(text: Str) -> Bool? {
+  if text == "0" or text == "1" { text == "1" } else { none }
+}
+
+fn read_shaft(text: Str) -> Bore? {
+  (floor, some(brim)) = text.cut(',') else return none
+  Bore {
+    floor: try ShaftRadius.of(try read_tenths(floor)),
+    brim: try ShaftRadius.of(try read_tenths(brim)),
+  }
+}
+
+// It goes by the digits, since a float would round 2.50000000000000000001 to fit.
+fn read_tenths(text: Str) -> Int? {
+  (whole, after_point) = text.trim().cut('.')
+  meters = try u8.of(try (if whole.is_empty() { "0" } else { whole }).parse_digits(10))
+  decimals = after_point else return if whole.is_empty() { none } else { Int(meters) * 10 }
+  tenths = try decimals.bytes.first()?.to_digit(10)
+  if decimals.bytes[1..].all(it => it == '0') { Int(meters) * 10 + tenths } else { none }
+}
+
+fn read_rush(text: Str) -> Surge? {
+  (hours, some(factor)) = text.cut('x') else return none
+  (start, some(end)) = hours.cut('-') else return none
+  (from, until) = (try read_tick(start), try read_tick(end))
+  if not (from < until <= from + design.longest_rush) { return none }
+  Surge { from, until, factor: try Factor.of(try factor.parse_digits(10)) }
+}
+
+// An hour may be written as 7 or as 07.
+fn read_tick(text: Str) -> Tick? {
+  clock = text.strip_prefix("0") else text
+  for tick in 0..=design.last_tick {
+    if tick_text(tick) == clock { return tick }
+  }
+
+  none
+}
