@@ -8,6 +8,7 @@ import ./state/game
 import ./state/pad
 import ./state/race
 import ./state/saves
+import ./views/bad_link { BadLink }
 import ./views/brief { Brief }
 import ./views/coach { Coach }
 import ./views/controls { Controls }
@@ -17,7 +18,7 @@ import ./views/score_card { ScoreCard }
 import ./views/stage { Stage }
 
 // A race is saved, and earns stars, only on a tower that has none. No handler can go round that.
-claim before saves.keep_race(round, number, _, _) { saves.first_race(round, number) returned none }
+claim before saves.keep_race(puzzle, _, _) { saves.first_race(puzzle) returned none }
 
 claim never uses Progress.record except [saves.keep_race]
 
@@ -51,15 +52,22 @@ view Page() {
     </header>
     <tabs.Panel id="rounds" class="round">
       <Brief/>
-      <Stage/>
-      <div class="below">
-        if race.phase == :reviewing and race.entry is some(entry) { <ScoreCard entry={entry}/> }
-        <Coach/>
-        <Controls/>
-        <SaveNotice/>
-      </div>
+      match game.here {
+        :playing(_) => <Game/>
+        :bad_link(refusal) => <BadLink refusal={refusal}/>
+      }
     </tabs.Panel>
     <dialog.ConfirmDialog/>
     <toasts.ToastList/>
   </main>
+}
+
+view Game() {
+  <Stage/>
+  <div class="below">
+    if race.phase == :reviewing and race.entry is some(entry) { <ScoreCard entry={entry}/> }
+    <Coach/>
+    <Controls/>
+    <SaveNotice/>
+  </div>
 }

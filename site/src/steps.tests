@@ -74,3 +74,6 @@ pub fn start_over(tab: BrowserTab) {
   tab.click("Start over")
   tab.click("Forget it all")
 }
+
+// The liters that the tower being played begins with.
+pub fn liters(tab: BrowserTab) -> Text? { tab.texts(css(".amount b")).last() }

@@ -39,8 +39,7 @@ pub const longest_rush = 6
 pub type Factor = Int where 2 <= it <= 5
 
 // A rush, in which the town draws `factor` times its usual rate.
-pub data Surge { from: Tick, until: Tick, factor: Factor }
-  where from < until <= from + longest_rush
+pub data Surge { from: Tick, until: Tick, factor: Factor } where from < until <= from + longest_rush
 
 pub type Design {
   pub readonly wall: List<Radius>,
@@ -57,7 +56,8 @@ pub type Design {
 pub spec fn are_within_limits(wall: [Radius], shaft: Bore) -> Bool {
   wall.size == 7
     and (every knot in 0..7 {
-      10 <= wall[knot] <= 40 and 6 * (wall[knot] - 3) >= shaft.floor * (6 - knot) + shaft.brim * knot
+      10 <= wall[knot] <= 40
+        and 6 * (wall[knot] - 3) >= shaft.floor * (6 - knot) + shaft.brim * knot
     })
 }
 
@@ -74,3 +74,5 @@ pub fn Design.of(take wall: List<Radius>, is_curved: Bool, shaft: Bore, rush: Su
 }
 
 pub fn Design.is_upright(self) -> Bool { @wall.all(radius => radius == @wall[0]) }
+
+pub fn Design.curved(self, is_curved: Bool) -> Design { Design { ..self, is_curved } }

@@ -1,6 +1,7 @@
 // The best that a student has done in each round.
 import json { Json }
 import ./curve { Curve }
+import ./place { Puzzle }
 import ./rounds { Round }
 import ./score { Percent, Stars }
 
@@ -12,19 +13,24 @@ pub fn Progress.best_in(self, round: Round) -> Percent? { @best.get(round.name) 
 
 pub fn Progress.stars_in(self, round: Round) -> Stars { score.stars_for(@best_in(round) else 0) }
 
-pub fn Progress.record(edit self, round: Round, raced: Curve, real: Curve) {
+pub fn Progress.record(edit self, puzzle: Puzzle, raced: Curve, real: Curve) {
   // A round's tab gains just the stars that the score card shows, and never loses any.
-  claim @stars_in(round) == max((old self).stars_in(round), score.stars_earned(raced, real))
-  claim if raced.falls_throughout() {
+  claim if puzzle is :dealt(round, _) {
+    @stars_in(round) == max((old self).stars_in(round), score.stars_earned(raced, real))
+  }
+
+  // Neither a made tower nor an impossible curve changes anything.
+  claim if puzzle is :dealt(round, _) and raced.falls_throughout() {
     @best_in(round) == max(score.compare(raced, real).points, (old self).best_in(round) else 0)
   } else {
     identical(self, old self)
   }
 
   claim every other: Round {
-    other == round or @best_in(other) == (old self).best_in(other)
+    puzzle is :dealt(round, _) and other == round or @best_in(other) == (old self).best_in(other)
   }
 
+  :dealt(round, _) = puzzle else return
   points = score.counted_points(raced, real) else return
   @best[round.name] = max(points, @best_in(round) else 0)
 }

@@ -2,12 +2,12 @@ import ./samples { diagonal, rushed_barrel }
 
 test "a round keeps its best possible curve's points, and an impossible one leaves no trace" {
   var progress = Progress {}
-  progress.record(:rush, diagonal(except: [(1, 12_000)]), diagonal())
+  progress.record(:dealt(:rush, 1), diagonal(except: [(1, 12_000)]), diagonal())
   expect progress == Progress {}
-  progress.record(:rush, diagonal(), curve.traced_by(rushed_barrel()))
+  progress.record(:dealt(:rush, 1), diagonal(), curve.traced_by(rushed_barrel()))
   expect progress.best_in(:rush) == 39 and progress.stars_in(:rush) == 0
-  progress.record(:rush, diagonal(), diagonal())
-  progress.record(:rush, diagonal(), curve.traced_by(rushed_barrel()))
+  progress.record(:dealt(:rush, 1), diagonal(), diagonal())
+  progress.record(:dealt(:rush, 1), diagonal(), curve.traced_by(rushed_barrel()))
   expect progress.best_in(:rush) == 100 and progress.stars_in(:rush) == 3
 }
 

@@ -1,41 +1,45 @@
-// Which round and tower are showing. The address says the same, so that a link shares the tower.
+// Which place is showing. The address says the same, so that a link shares the tower.
 import router
 import widgets/dialog
 import ../rules/attempt { Attempt }
 import ../rules/curve
+import ../rules/design
+import ../rules/place { Place, Puzzle, place_in, round_in }
 import ../rules/rounds { Round, TowerNumber }
 import ../rules/sketch { Sketch }
 import ./pad
 import ./race
 import ./saves
 
-pub var round = linked_round()
-pub var number = linked_number() else tower_for(@round)
-pub var attempt = saved_attempt(@round, @number)
+pub var here = place_in(query()) else place_for(round_in(query()))
+pub var attempt = saved_attempt(@here)
 
-pub live real = @round.tower(@number)
+pub live puzzle: Puzzle? = if @here is :playing(it) { it } else { none }
+pub live round: Round? = if @puzzle is some(:dealt(it, _)) { it } else { none }
+
+// Where no tower is being played, nothing shows these.
+pub live real = (@puzzle else :made(design.barrel())).tower()
 pub live answer = curve.traced_by(@real)
 
-fn linked_round() -> Round {
-  linked = router.query("round")?.to_int()
-  Round.all.first_where(round => round.number() == linked) else :drums
+fn query() -> Text { router.url.cut('#').0.cut('?').1 else "" }
+
+fn place_for(round: Round) -> Place {
+  :playing(:dealt(round, saves.last_tower(round) else pick_tower(round, none)))
 }
 
-fn linked_number() -> TowerNumber? { TowerNumber.of(try router.query("tower")?.to_int()) }
-
-fn tower_for(round: Round) -> TowerNumber { saves.last_tower(round) else pick_tower(round, none) }
-
 fn pick_tower(round: Round, leaving: TowerNumber?) -> TowerNumber {
-  raced = rounds.tower_numbers().filter(number => saves.first_race(round, number) is not none)
+  raced = rounds.tower_numbers().filter(it => saves.first_race(:dealt(round, it)) is not none)
   choices = rounds.new_towers(raced, leaving)
   choices[Random.below(choices.size)]
 }
 
-fn saved_attempt(round: Round, number: TowerNumber) -> Attempt {
-  Attempt(saves.sketch_of(round, number) else Sketch(), saves.first_race(round, number))
+fn saved_attempt(at: Place) -> Attempt {
+  :playing(played) = at else return Attempt(Sketch(), none)
+  Attempt(saves.sketch_of(played) else Sketch(), saves.first_race(played))
 }
 
 pub fn update(make_change: fn(edit Attempt)) {
+  played = @puzzle else return
   (sketch, entry) = (@attempt.sketch, @attempt.entry)
   make_change(edit @attempt)
 
@@ -43,51 +47,63 @@ pub fn update(make_change: fn(edit Attempt)) {
   if entry is not none and @attempt.entry != entry { panic("only the first race counts") }
 
   // A sketch is saved only when it changes, since another window may have saved a later one.
-  if @attempt.sketch != sketch { saves.keep_sketch(@round, @number, @attempt.sketch) }
+  if @attempt.sketch != sketch { saves.keep_sketch(played, @attempt.sketch) }
 }
 
-fn link_to(round: Round, number: TowerNumber) -> Href { "?round={round.number()}&tower={number}" }
+// An Href that's written in quotes would escape a design's commas and colons.
+fn link_to(to: Place) -> Href? { safe_href("?{try to.query()}") }
 
 task keep_address {
-  restart on @round, @number
+  restart on @here
 
-  router.replace(link_to(@round, @number))
-  saves.keep_last_tower(@round, @number)
+  if link_to(@here) is some(address) { router.replace(address) }
+  keep_last_tower()
+}
+
+fn keep_last_tower() {
+  if @puzzle is some(:dealt(round, number)) { saves.keep_last_tower(round, number) }
 }
 
 task follow_back_and_forward {
   restart on router.url
 
-  linked = (linked_round(), linked_number() else return)
-  if linked != (@round, @number) { open(linked.0, linked.1) }
+  linked = place_in(query()) else return
+  if linked != @here { open(linked) }
 }
 
 // Back can also bring out a page that the browser had frozen, and the work may have moved on since.
 task follow_return {
   loop {
     await Window.wait_for(["pageshow"])
-    open(@round, @number)
+    open(@here)
   }
 }
 
-fn open(round: Round, number: TowerNumber) {
+fn open(take to: Place) {
   pad.finish_stroke()
 
   // Another window may have opened some other tower of the round that's being left.
-  saves.keep_last_tower(@round, @number)
-  @round = round
-  @number = number
-  @attempt = saved_attempt(round, number)
+  keep_last_tower()
+  @here = to
+  @attempt = saved_attempt(@here)
   race.reset_clock()
 }
 
+// Opens a place in such a way that Back returns from it.
+fn step_to(take to: Place) {
+  open(to)
+  if link_to(@here) is some(address) { router.step(address) }
+}
+
+// No tab leads back to a made tower, so Back does.
 pub fn go_to(next: Round) {
-  if next != @round { open(next, tower_for(next)) }
+  if @round is none { step_to(place_for(next)) } else if next != @round { open(place_for(next)) }
 }
 
 pub fn new_tower() {
-  open(@round, pick_tower(@round, @number))
-  router.step(link_to(@round, @number))
+  if @puzzle is some(:dealt(round, number)) {
+    step_to(:playing(:dealt(round, pick_tower(round, number))))
+  }
 }
 
 pub action start_over() {
@@ -109,6 +125,6 @@ pub action start_over() {
 task follow_restarts {
   restart on saves.restart_count
 
-  @attempt = saved_attempt(@round, @number)
+  @attempt = saved_attempt(@here)
   race.reset_clock()
 }

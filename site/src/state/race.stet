@@ -29,13 +29,12 @@ pub live lesson: Span? = if @phase == :reviewing
 }
 
 pub fn start() {
+  puzzle = game.puzzle else return
   is_replay = @entry is not none
-  earlier = saves.first_race(game.round, game.number)
+  earlier = saves.first_race(puzzle)
   @bests_before_race = saves.bests
   game.update(it => it.start_race(earlier))
-  if not is_replay and @entry is some(raced) {
-    saves.keep_if_first(game.round, game.number, raced, game.answer)
-  }
+  if not is_replay and @entry is some(raced) { saves.keep_if_first(puzzle, raced, game.answer) }
 
   if @phase == :racing { play() }
 }

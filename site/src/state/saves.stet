@@ -3,6 +3,7 @@
 import json
 import storage
 import ../rules/curve { Curve }
+import ../rules/place { Puzzle }
 import ../rules/progress { Progress }
 import ../rules/rounds { Round, TowerNumber }
 import ../rules/sketch { Sketch }
@@ -23,35 +24,33 @@ pub live has_failed = @slot.has_failed or not @unsaved.is_empty()
 live restarts = storage.slot("restarts", 0, shows_notice: false, on.outside_change: drop_unsaved())
 pub live restart_count = @restarts.value
 
-fn sketch_key(round: Round, number: TowerNumber) -> Text { "sketch/{round.name}/{number}" }
-fn race_key(round: Round, number: TowerNumber) -> Text { "race/{round.name}/{number}" }
+fn sketch_key(puzzle: Puzzle) -> Text { "sketch/{puzzle.key()}" }
+fn race_key(puzzle: Puzzle) -> Text { "race/{puzzle.key()}" }
 fn tower_key(round: Round) -> Text { "tower/{round.name}" }
 
-pub fn sketch_of(round: Round, number: TowerNumber) -> Sketch? {
-  json.try_decode<Sketch>(try text_at(sketch_key(round, number)))
+pub fn sketch_of(puzzle: Puzzle) -> Sketch? {
+  json.try_decode<Sketch>(try text_at(sketch_key(puzzle)))
 }
 
-pub fn first_race(round: Round, number: TowerNumber) -> Curve? {
-  json.try_decode<Curve>(try text_at(race_key(round, number)))
+pub fn first_race(puzzle: Puzzle) -> Curve? {
+  json.try_decode<Curve>(try text_at(race_key(puzzle)))
 }
 
 pub fn last_tower(round: Round) -> TowerNumber? {
   TowerNumber.of(try text_at(tower_key(round))?.to_int())
 }
 
-pub fn keep_sketch(round: Round, number: TowerNumber, drawn: Sketch) {
-  save(sketch_key(round, number), json.encode(drawn))
-}
+pub fn keep_sketch(puzzle: Puzzle, drawn: Sketch) { save(sketch_key(puzzle), json.encode(drawn)) }
 
 pub fn keep_last_tower(round: Round, number: TowerNumber) { save(tower_key(round), "{number}") }
 
-pub fn keep_if_first(round: Round, number: TowerNumber, raced: Curve, real: Curve) {
-  if first_race(round, number) is none { keep_race(round, number, raced, real) }
+pub fn keep_if_first(puzzle: Puzzle, raced: Curve, real: Curve) {
+  if first_race(puzzle) is none { keep_race(puzzle, raced, real) }
 }
 
-fn keep_race(round: Round, number: TowerNumber, raced: Curve, real: Curve) {
-  save(race_key(round, number), json.encode(raced))
-  @slot.change(it => it.record(round, raced, real))
+fn keep_race(puzzle: Puzzle, raced: Curve, real: Curve) {
+  save(race_key(puzzle), json.encode(raced))
+  @slot.change(it => it.record(puzzle, raced, real))
 }
 
 // Removing a key works even when the browser's storage is full.

@@ -2,11 +2,14 @@
 import browser
 import icons { Icon }
 import widgets/toasts
+import ../rules/design { Bore, Design }
+import ../rules/link { tick_text }
 import ../rules/rounds { Round }
 import ../state/game
 import ../state/race
 import ./figures { Figures }
 import ./help { Help }
+import ./words { times_text }
 
 table advice(round: Round) -> Str {
   :drums   => "Water leaves this round tower at a steady rate. How will its level fall?"
@@ -17,6 +20,24 @@ table advice(round: Round) -> Str {
   :busy    => "Which part of the tank will the water have reached when breakfast begins?"
   :hollow  => "A dry shaft runs up the middle, and only the ring around it holds water."
   :finale  => "Bulges, a hollow shaft and a breakfast rush, all at once."
+}
+
+fn description(plan: Design) -> Text {
+  widens = any knot in 0..design.top_knot { plan.wall[knot] < plan.wall[knot + 1] }
+  narrows = any knot in 0..design.top_knot { plan.wall[knot] > plan.wall[knot + 1] }
+  shaft = if plan.shaft == Bore {} { "" } else { " round a dry shaft" }
+  demand = plan.rush.map(it => {
+    "{times_text(it.factor)} as much from {tick_text(it.from)} to {tick_text(it.until)}"
+  })
+
+  "This wall {wall_words(widens, narrows)}{shaft}, and the town draws {demand else "steadily"}."
+}
+
+table wall_words(widens: Bool, narrows: Bool) -> Str {
+  false | false => "stands upright"
+  true  | false => "widens as it rises"
+  false | true  => "narrows as it rises"
+  true  | true  => "goes in and out"
 }
 
 pub view Brief() {
@@ -31,21 +52,33 @@ pub view Brief() {
   }
 
   <div class="brief">
-    <p>{advice(game.round)}</p>
+    <p>
+      match game.here {
+        :playing(:dealt(round, _)) => "{advice(round)}"
+        :playing(:made(plan)) => "{description(plan)}"
+        :bad_link(_) => "Mend the address, or pick a tab."
+      }
+    </p>
     <div class="tools">
-      <button
-        class="ghost small"
-        disabled={race.phase != :reviewing}
-        on.click={@shows_figures = true}
-      >
-        <Icon name={icons.sheet}/>"Numbers"
-      </button>
-      <button class="ghost small" on.click={game.new_tower()}>
-        <Icon name={icons.dices}/>"New tower"
-      </button>
-      <button class="ghost small" on.click={await copy_link()}>
-        <Icon name={icons.link}/>"Copy link"
-      </button>
+      if game.puzzle is not none {
+        <button
+          class="ghost small"
+          disabled={race.phase != :reviewing}
+          on.click={@shows_figures = true}
+        >
+          <Icon name={icons.sheet}/>"Numbers"
+        </button>
+      }
+      if game.round is not none {
+        <button class="ghost small" on.click={game.new_tower()}>
+          <Icon name={icons.dices}/>"New tower"
+        </button>
+      }
+      if game.here is not :bad_link(_) {
+        <button class="ghost small" on.click={await copy_link()}>
+          <Icon name={icons.link}/>"Copy link"
+        </button>
+      }
       <button class="ghost small" on.click={game.start_over()}>
         <Icon name={icons.trash_2}/>"Start over"
       </button>

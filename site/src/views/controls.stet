@@ -1,5 +1,6 @@
 // The buttons under the chart.
 import icons { Icon }
+import ../rules/rounds { Round }
 import ../state/game
 import ../state/pad
 import ../state/race
@@ -34,13 +35,13 @@ pub view Controls() {
     </div>
     <div class="racing">
       <RaceButton/>
-      if race.phase == :reviewing { <OnwardButton/> }
+      if race.phase == :reviewing and game.round is some(round) { <OnwardButton round={round}/> }
     </div>
   </div>
 }
 
-view OnwardButton() {
-  if game.round.next() is some(next) {
+view OnwardButton(round: Round) {
+  if round.next() is some(next) {
     <button class="onward primary" on.click={game.go_to(next)}>
       "Next round"<Icon name={icons.arrow_right}/>
     </button>

@@ -10,11 +10,12 @@ pub view RoundTabs() {
     id="rounds"
     class="rounds"
     aria-label="Rounds"
-    items={Round.all}
+    items={Round.all.map(it => some(it))}
     selected={game.round}
-    on.select={game.go_to(value)}
+    on.select={if value is some(round) { game.go_to(round) }}
   >
-    view label(round) {
+    view label(tab) {
+      round = tab else return
       <span class="round-label">
         <span class="round-title">{round.title}</span>
         <StarRow count={race.bests.stars_in(round)}/>

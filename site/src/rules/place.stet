@@ -1,0 +1,49 @@
+// The places that the page can show, and the queries of their addresses.
+import url
+import ./design { Design }
+import ./link { Refusal }
+import ./made
+import ./rounds { Round, TowerNumber }
+import ./tower { Tower }
+
+// A tower to play, which has a sketch and a first race of its own.
+pub type Puzzle = dealt(Round, TowerNumber) | made(Design)
+
+pub fn Puzzle.tower(self) -> Tower {
+  match self {
+    :dealt(round, number) => round.tower(number)
+    :made(plan) => made.tower_of(plan)
+  }
+}
+
+// What its work is saved under. Curves make no difference to an upright wall, so that's one tower.
+pub fn Puzzle.key(self) -> Text {
+  match self {
+    :dealt(round, number) => "{round.name}/{number}"
+    :made(plan) => "made/{link.query_of(if plan.is_upright() { plan.curved(false) } else { plan })}"
+  }
+}
+
+pub type Place = playing(Puzzle) | bad_link(Refusal)
+
+// This is none if the query leaves the choice of a tower open.
+pub fn place_in(query: Str) -> Place? {
+  linked = link.design_in(query) catch refusal { return :bad_link(refusal) }
+  if linked is some(plan) { return :playing(:made(plan)) }
+  number = try TowerNumber.of(try url.find_param(query, "tower")?.to_int())
+  :playing(:dealt(round_in(query), number))
+}
+
+pub fn round_in(query: Str) -> Round {
+  linked = url.find_param(query, "round")?.to_int()
+  Round.all.first_where(round => round.number() == linked) else :drums
+}
+
+// A bad link keeps the address that it came with.
+pub fn Place.query(self) -> Text? {
+  match self {
+    :playing(:dealt(round, number)) => "round={round.number()}&tower={number}"
+    :playing(:made(plan)) => link.query_of(plan)
+    :bad_link(_) => none
+  }
+}
