@@ -26,6 +26,9 @@ pub fn Demand.rate_at(self, time: Second) -> Int {
   @usual
 }
 
+// How many times its usual rate the town draws at its busiest.
+pub fn Demand.factor(self) -> Int { 1 + (@rush?.extra else 0) / @usual }
+
 // The whole liters that the town has drawn since six o'clock.
 pub fn Demand.drawn_by(self, time: Second) -> Int {
   rush = @rush else return @usual * time / 60

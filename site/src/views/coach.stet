@@ -5,7 +5,7 @@ import ../rules/tower { Tower }
 import ../state/game
 import ../state/pad
 import ../state/race
-import ./words { hours_text, meters_text }
+import ./words { hours_text, meters_text, times_text }
 
 data Remark { headline: Text, detail: Text, is_warning: Bool = false }
 
@@ -72,17 +72,22 @@ fn lesson(worst: Span?, real: Tower) -> Remark {
 
   falls = "fell {meters_text(span.real_fall)}, and yours fell {meters_text(span.sketched_fall)}"
   is_rushing = real.demand.rate_at(time_of(span.from)) > real.demand.usual
-  cause = why_different(span.real_fall > span.sketched_fall, is_rushing, real.shaft.exists())
+  was_faster = span.real_fall > span.sketched_fall
+  cause: Text = if was_faster and is_rushing {
+    "The rush was draining it {times_text(real.demand.factor())} as fast."
+  } else {
+    why_different(was_faster, real.shaft.exists())
+  }
+
   Remark {
     headline: "The level {falls}, {hours_text(span.from, span.until)}.",
     detail: "{cause} Redraw that part to reshape your tower.",
   }
 }
 
-table why_different(was_faster: Bool, is_rushing: Bool, is_hollow: Bool) -> Str {
-  true  | true | _     => "The rush was draining it three times as fast."
-  true  | _    | true  => "The ring of water is thinner there than you drew it."
-  true  | _    | false => "The tank is narrower there than you drew it."
-  false | _    | true  => "The ring of water is broader there than you drew it."
-  false | _    | false => "The tank is wider there than you drew it."
+table why_different(was_faster: Bool, is_hollow: Bool) -> Str {
+  true  | true  => "The ring of water is thinner there than you drew it."
+  true  | false => "The tank is narrower there than you drew it."
+  false | true  => "The ring of water is broader there than you drew it."
+  false | false => "The tank is wider there than you drew it."
 }

@@ -130,3 +130,18 @@ test "one Smooth mends a flat step late in the morning" {
   tab.click("Smooth")
   expect remark(tab).starts_with("Some tower drains") and tab.count(css(".impossible")) == 0
 }
+
+test "the lesson gives the tower's own rush" {
+  (address, fall, times) = each(
+    ("/?wall=2,2,2,2,2,2,2&rush=7:00-7:20x5", "3.75", "five times"),
+    ("/?wall=2,2,2,2,2,2,2&rush=7:00-7:20x2", "1.85", "twice"),
+    ("/?round=5&tower=1", "2.00", "three times"),
+  )
+
+  tab = open_tab(address)
+  draw(tab, [(8.0, 6.0)])
+  race_to_the_end(tab)
+  expect remark(tab)
+    .starts_with("The level fell {fall} m, and yours fell 1.00 m, from 7:00 to 7:20.")
+  expect remark(tab).contains("The rush was draining it {times} as fast.")
+}

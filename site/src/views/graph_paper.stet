@@ -1,12 +1,18 @@
 // The chart's grid and labels, and the town's demand along the same hours.
 import ../rules/morning { Demand, clock_text }
-import ./scale { brim_y, floor_y, plot_left, plot_right, plot_width, x_of, y_of }
+import ./scale { brim_y, chart_width, floor_y, plot_left, plot_right, plot_width, x_of, y_of }
 
 const hour = 3600
 const demand_floor_y = 526.0
 
-// The height of the demand's band at the usual rate.
-const usual_height = 18.0
+// A rush has all the height that there is under the hours, and the usual rate is drawn to its
+// scale.
+const rush_height = 54.0
+const line_height = 18.0
+
+// The room that the labels take on a phone, where they're largest.
+const rush_label_width = 96.0
+const usual_label_width = 240.0
 
 pub view GraphPaper() {
   for meters in 0..=12 {
@@ -28,23 +34,46 @@ pub view GraphPaper() {
 }
 
 pub view DemandStrip(demand: Demand) {
-  live usual_top = demand_floor_y - usual_height
+  live height = if demand.rush is none { line_height } else { rush_height / F64(demand.factor()) }
+  live top = demand_floor_y - @height
 
-  <rect class="usual" x={plot_left} y={@usual_top} width={plot_width} height={usual_height}/>
-  <text class="rate" x={plot_right - 8.0} y={@usual_top + usual_height / 2.0}>
-    "The town draws {demand.usual.with_commas()} L/min"
-  </text>
+  <rect class="usual" x={plot_left} y={@top} width={plot_width} height={@height}/>
+  <UsualRate
+    demand={demand}
+    y={if @height < line_height { @top - line_height / 2.0 } else { @top + @height / 2.0 }}
+  />
   if demand.rush is some(rush) {
-    rate = demand.rate_at(rush.from)
     (left, width) = (x_of(rush.from), x_of(rush.until) - x_of(rush.from))
-    height = usual_height * F64(rate) / F64(demand.usual)
+    margin = rush_label_width / 2.0
+    middle = (left + width / 2.0).clamp(margin, chart_width - margin)
     <rect class="rush-hours" x={left} y={brim_y} width={width} height={floor_y - brim_y}/>
-    <rect class="rush" x={left} y={demand_floor_y - height} width={width} height={height}/>
-    <text class="rush-rate" x={left + width / 2.0} y={demand_floor_y - 32.0}>
-      "Rush ×{rate / demand.usual}"
-    </text>
-    <text class="rush-rate" x={left + width / 2.0} y={demand_floor_y - 13.0}>
-      "{rate.with_commas()} L/min"
+    <rect
+      class="rush"
+      x={left}
+      y={demand_floor_y - rush_height}
+      width={width}
+      height={rush_height}
+    />
+    <text class="rush-rate" x={middle} y={demand_floor_y - 32.0}>"Rush ×{demand.factor()}"</text>
+    <text class="rush-rate" x={middle} y={demand_floor_y - 13.0}>
+      "{demand.rate_at(rush.from).with_commas()} L/min"
     </text>
   }
+}
+
+// This goes on the side of the rush that has more room, and takes two lines if it has to.
+view UsualRate(demand: Demand, y: F64) {
+  live before = demand.rush.map(it => x_of(it.from) - plot_left) else 0.0
+  live after = demand.rush.map(it => plot_right - x_of(it.until)) else plot_width
+  live x = if @before > @after { plot_left + 8.0 } else { plot_right - 8.0 }
+  live rate = "{demand.usual.with_commas()} L/min"
+
+  <text class="rate" class.early={@before > @after} x={@x} y={y}>
+    if max(@before, @after) < usual_label_width {
+      <tspan x={@x} y={y - line_height}>"The town draws "</tspan>
+      <tspan x={@x} y={y}>{@rate}</tspan>
+    } else {
+      "The town draws {@rate}"
+    }
+  </text>
 }
