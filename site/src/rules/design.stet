@@ -76,3 +76,71 @@ pub fn Design.of(take wall: List<Radius>, is_curved: Bool, shaft: Bore, rush: Su
 pub fn Design.is_upright(self) -> Bool { @wall.all(radius => radius == @wall[0]) }
 
 pub fn Design.curved(self, is_curved: Bool) -> Design { Design { ..self, is_curved } }
+
+// Each of the changes below goes as near to what's wanted as the limits allow, and moves nothing
+// else.
+spec fn is_as_near(got: Int, other: Int, wanted: Int) -> Bool {
+  (got - wanted).abs() <= (other - wanted).abs()
+}
+
+pub fn Design.with_radius(self, knot: Knot, wanted: Int) -> Design {
+  claim never panics
+  claim result.wall == @wall.with_item_at(knot, result.wall[knot])
+  claim result.is_curved == @is_curved and result.shaft == @shaft and result.rush == @rush
+  claim every radius: Radius {
+    if are_within_limits(@wall.with_item_at(knot, radius), @shaft) {
+      is_as_near(result.wall[knot], radius, wanted)
+    }
+  }
+
+  var wall = @wall
+  wall[knot] = wanted.clamp(max(narrowest, @shaft.needs(knot)), widest)
+  Design { ..self, wall }
+}
+
+pub type End = floor | brim
+
+pub fn Bore.at(self, end: End) -> ShaftRadius {
+  if end == :floor { @floor } else { @brim }
+}
+
+fn Bore.with_end(self, end: End, radius: ShaftRadius) -> Bore {
+  if end == :floor { Bore { ..self, floor: radius } } else { Bore { ..self, brim: radius } }
+}
+
+pub fn Design.with_shaft(self, end: End, wanted: Int) -> Design {
+  claim never panics
+  claim result.shaft == @shaft.with_end(end, result.shaft.at(end))
+  claim result.wall == @wall and result.is_curved == @is_curved and result.rush == @rush
+  claim every radius: ShaftRadius {
+    if are_within_limits(@wall, @shaft.with_end(end, radius)) {
+      is_as_near(result.shaft.at(end), radius, wanted)
+    }
+  }
+
+  var radius = wanted.clamp(0, widest_shaft)
+  while not @shaft.with_end(end, radius).fits_in(@wall) { radius -= 1 }
+  Design { ..self, shaft: @shaft.with_end(end, radius) }
+}
+
+pub fn Design.with_rush(self, rush: Surge?) -> Design { Design { ..self, rush } }
+
+pub fn Surge.starting(self, wanted: Int) -> Surge {
+  claim never panics
+  claim result.until == @until and result.factor == @factor
+  claim every from: Tick {
+    if 1 <= @until - from <= 6 { is_as_near(result.from, from, wanted) }
+  }
+
+  Surge { ..self, from: wanted.clamp(max(0, @until - longest_rush), @until - 1) }
+}
+
+pub fn Surge.ending(self, wanted: Int) -> Surge {
+  claim never panics
+  claim result.from == @from and result.factor == @factor
+  claim every until: Tick {
+    if 1 <= until - @from <= 6 { is_as_near(result.until, until, wanted) }
+  }
+
+  Surge { ..self, until: wanted.clamp(@from + 1, min(last_tick, @from + longest_rush)) }
+}
