@@ -9,6 +9,7 @@ import ./state/pad
 import ./state/race
 import ./state/saves
 import ./views/bad_link { BadLink }
+import ./views/bench { Bench }
 import ./views/brief { Brief }
 import ./views/coach { Coach }
 import ./views/controls { Controls }
@@ -54,6 +55,7 @@ view Page() {
       <Brief/>
       match game.here {
         :playing(_) => <Game/>
+        :workshop => <Bench/>
         :bad_link(refusal) => <BadLink refusal={refusal}/>
       }
     </tabs.Panel>

@@ -77,3 +77,36 @@ pub fn start_over(tab: BrowserTab) {
 
 // The liters that the tower being played begins with.
 pub fn liters(tab: BrowserTab) -> Text? { tab.texts(css(".amount b")).last() }
+
+pub fn open_workshop() -> BrowserTab {
+  tab = open_tab("/")
+  tab.click(round_tab("Workshop"))
+  tab
+}
+
+pub fn handle(height: Int) -> Text { "Wall at {height} m" }
+
+// Points at a radius and a height in the workshop's tank, both in meters.
+pub fn aim_at_wall(tab: BrowserTab, height: Int, radius: F64) {
+  tab.point_at(css(".lathe svg"), radius * 32.0, y_at(F64(height)))
+}
+
+pub fn take_handle(tab: BrowserTab, height: Int) {
+  radius = tab.attribute(handle(height), "aria-valuenow")?.to_float() else panic("it has a value")
+  aim_at_wall(tab, height, radius)
+  tab.pointer_down()
+}
+
+pub fn drag_wall(tab: BrowserTab, height: Int, radius: F64) {
+  take_handle(tab, height)
+  aim_at_wall(tab, height, radius + 0.2)
+  aim_at_wall(tab, height, radius)
+  tab.pointer_up()
+}
+
+// What the handles say, from the floor up.
+pub fn wall(tab: BrowserTab) -> Text { tab.texts(css(".handle")).reversed().join(" ") }
+
+pub const upright = "3.0 3.0 3.0 3.0 3.0 3.0 3.0"
+
+pub fn draft_figures(tab: BrowserTab) -> Text { tab.texts(css(".holds, .rate")).join(". ") }

@@ -24,12 +24,17 @@ pub fn Puzzle.key(self) -> Text {
   }
 }
 
-pub type Place = playing(Puzzle) | bad_link(Refusal)
+pub type Place = playing(Puzzle) | workshop | bad_link(Refusal)
 
 // This is none if the query leaves the choice of a tower open.
 pub fn place_in(query: Str) -> Place? {
   linked = link.design_in(query) catch refusal { return :bad_link(refusal) }
   if linked is some(plan) { return :playing(:made(plan)) }
+  if url.find_param(query, "workshop") is not none
+      and ["round", "tower"].all(it => url.find_param(query, it) is none) {
+    return :workshop
+  }
+
   number = try TowerNumber.of(try url.find_param(query, "tower")?.to_int())
   :playing(:dealt(round_in(query), number))
 }
@@ -44,6 +49,7 @@ pub fn Place.query(self) -> Text? {
   match self {
     :playing(:dealt(round, number)) => "round={round.number()}&tower={number}"
     :playing(:made(plan)) => link.query_of(plan)
+    :workshop => "workshop"
     :bad_link(_) => none
   }
 }

@@ -58,7 +58,7 @@ pub fn Round.tower(self, number: TowerNumber) -> Tower {
 }
 
 // Bulges and a rush can cancel out, and then a plain straight line would earn a star.
-fn needs_thought(candidate: Tower) -> Bool {
+pub fn needs_thought(candidate: Tower) -> Bool {
   score.stars_earned(Sketch().curve(), curve.traced_by(candidate)) == 0
 }
 

@@ -10,6 +10,7 @@ import ../rules/sketch { Sketch }
 import ./pad
 import ./race
 import ./saves
+import ./workshop
 
 pub var here = place_in(query()) else place_for(round_in(query()))
 pub var attempt = saved_attempt(@here)
@@ -87,6 +88,7 @@ fn open(take to: Place) {
   @here = to
   @attempt = saved_attempt(@here)
   race.reset_clock()
+  if @here == :workshop { workshop.catch_up() }
 }
 
 // Opens a place in such a way that Back returns from it.
@@ -95,9 +97,17 @@ fn step_to(take to: Place) {
   if link_to(@here) is some(address) { router.step(address) }
 }
 
-// No tab leads back to a made tower, so Back does.
 pub fn go_to(next: Round) {
-  if @round is none { step_to(place_for(next)) } else if next != @round { open(place_for(next)) }
+  if next != @round { switch_to(place_for(next)) }
+}
+
+pub fn go_to_workshop() {
+  if @here != :workshop { switch_to(:workshop) }
+}
+
+// No tab leads back to a made tower or a bad link, so Back does.
+fn switch_to(take to: Place) {
+  if @here is :playing(:made(_)) | :bad_link(_) { step_to(to) } else { open(to) }
 }
 
 pub fn new_tower() {
@@ -109,7 +119,7 @@ pub fn new_tower() {
 pub action start_over() {
   skip if running
 
-  detail = "This forgets every sketch, race and star in this browser. It can't be undone."
+  detail = "This forgets every sketch, race and star in this browser, and the workshop's draft. It can't be undone."
   if await dialog.confirm(
     "Start over?",
     detail: detail,

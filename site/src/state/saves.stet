@@ -3,12 +3,15 @@
 import json
 import storage
 import ../rules/curve { Curve }
+import ../rules/design { Design }
+import ../rules/link
 import ../rules/place { Puzzle }
 import ../rules/progress { Progress }
 import ../rules/rounds { Round, TowerNumber }
 import ../rules/sketch { Sketch }
 
 const bests_key = "progress"
+const draft_key = "draft"
 
 // A text that the browser wouldn't take, and the one that it was to replace.
 data Unsaved { text: Text, replaces: Text? }
@@ -40,6 +43,14 @@ pub fn last_tower(round: Round) -> TowerNumber? {
   TowerNumber.of(try text_at(tower_key(round))?.to_int())
 }
 
+// The draft is kept as its link's query, so it's held to the same limits when it's read.
+pub fn draft() -> Design {
+  saved = link.design_in(text_at(draft_key) else "") catch _ { none }
+  saved else design.barrel()
+}
+
+pub fn keep_draft(plan: Design) { save(draft_key, link.query_of(plan)) }
+
 pub fn keep_sketch(puzzle: Puzzle, drawn: Sketch) { save(sketch_key(puzzle), json.encode(drawn)) }
 
 pub fn keep_last_tower(round: Round, number: TowerNumber) { save(tower_key(round), "{number}") }
@@ -57,7 +68,7 @@ fn keep_race(puzzle: Puzzle, raced: Curve, real: Curve) {
 pub fn forget_all_work() {
   @unsaved.clear()
   for key in Storage.keys(:local) {
-    if ["sketch/", "race/", bests_key].any(start => key.starts_with(start)) {
+    if ["sketch/", "race/", bests_key, draft_key].any(start => key.starts_with(start)) {
       _ = Storage.set(:local, key, none)
     }
   }

@@ -56,6 +56,7 @@ pub view Brief() {
       match game.here {
         :playing(:dealt(round, _)) => "{advice(round)}"
         :playing(:made(plan)) => "{description(plan)}"
+        :workshop => "Drag the handles to shape a tower."
         :bad_link(_) => "Mend the address, or pick a tab."
       }
     </p>
@@ -74,7 +75,7 @@ pub view Brief() {
           <Icon name={icons.dices}/>"New tower"
         </button>
       }
-      if game.here is not :bad_link(_) {
+      if game.puzzle is not none {
         <button class="ghost small" on.click={await copy_link()}>
           <Icon name={icons.link}/>"Copy link"
         </button>

@@ -10,22 +10,12 @@ pub view Controls() {
 
   <div class="controls">
     <div class="group">
-      <button
-        class="icon"
-        aria-label="Undo"
-        disabled={not pad.can_undo}
-        on.click={pad.undo_change()}
-      >
-        <Icon name={icons.undo_2}/>
-      </button>
-      <button
-        class="icon"
-        aria-label="Redo"
-        disabled={not pad.can_redo}
-        on.click={pad.redo_change()}
-      >
-        <Icon name={icons.redo_2}/>
-      </button>
+      <UndoButtons
+        can_undo={pad.can_undo}
+        can_redo={pad.can_redo}
+        on.undo={pad.undo_change()}
+        on.redo={pad.redo_change()}
+      />
       <button disabled={not @can_change} on.click={pad.smooth()}>
         <Icon name={icons.spline}/>"Smooth"
       </button>
@@ -38,6 +28,15 @@ pub view Controls() {
       if race.phase == :reviewing and game.round is some(round) { <OnwardButton round={round}/> }
     </div>
   </div>
+}
+
+pub view UndoButtons(can_undo: Bool, can_redo: Bool, on.undo, on.redo) {
+  <button class="icon" aria-label="Undo" disabled={not can_undo} on.click={on.undo()}>
+    <Icon name={icons.undo_2}/>
+  </button>
+  <button class="icon" aria-label="Redo" disabled={not can_redo} on.click={on.redo()}>
+    <Icon name={icons.redo_2}/>
+  </button>
 }
 
 view OnwardButton(round: Round) {

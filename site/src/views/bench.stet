@@ -1,0 +1,54 @@
+// The workshop: a tank to shape, and the curve that it drains along.
+import ../rules/made
+import ../rules/morning
+import ../rules/rounds
+import ../rules/tower { Tower }
+import ../state/workshop
+import ./controls { UndoButtons }
+import ./graph_paper { DemandStrip, GraphPaper }
+import ./lathe { Lathe }
+import ./save_notice { SaveNotice }
+import ./scale { chart_width, picture_height, plot_left, plot_right }
+import ./trace { Trace }
+
+pub view Bench() {
+  live built = made.tower_of(workshop.plan)
+
+  <div class="bench">
+    <Lathe built={@built}/>
+    <TrueCurve built={@built}/>
+  </div>
+  <div class="foot">
+    <p class="verdict" role="status">
+      if not rounds.needs_thought(@built) {
+        <b>"A straight line would earn a star."</b>
+        " "
+        <span>"You can still play it."</span>
+      }
+    </p>
+    <UndoButtons
+      can_undo={workshop.can_undo}
+      can_redo={workshop.can_redo}
+      on.undo={workshop.undo_change()}
+      on.redo={workshop.redo_change()}
+    />
+    <SaveNotice/>
+  </div>
+}
+
+view TrueCurve(built: Tower) {
+  live holds = "Holds {built.tank.capacity().with_commas()} L"
+
+  <svg
+    class="true-curve"
+    viewBox="0 0 {chart_width} {picture_height}"
+    role="img"
+    aria-label="The true curve. {@holds}, at {built.demand.usual.with_commas()} L/min."
+  >
+    <text x={plot_left} y="32">"Water level, in meters"</text>
+    <text class="holds" x={plot_right} y="32">{@holds}</text>
+    <GraphPaper/>
+    <DemandStrip demand={built.demand}/>
+    <Trace real={built} sketched={none} until={morning.length}/>
+  </svg>
+}
