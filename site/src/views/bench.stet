@@ -5,6 +5,7 @@ import ../rules/rounds
 import ../rules/tower { Tower }
 import ../state/workshop
 import ./controls { UndoButtons }
+import ./fittings { Fittings }
 import ./graph_paper { DemandStrip, GraphPaper }
 import ./lathe { Lathe }
 import ./save_notice { SaveNotice }
@@ -17,6 +18,7 @@ pub view Bench() {
   <div class="bench">
     <Lathe built={@built}/>
     <TrueCurve built={@built}/>
+    <Fittings/>
   </div>
   <div class="foot">
     <p class="verdict" role="status">

@@ -49,7 +49,7 @@ pub view TankPicture(shown: Tower, level: Level, name: Literal) {
     <polygon class="shade" points={stripe(@wall, 0.55, 1.0)}/>
     <polygon class="shade" points={stripe(@wall, 0.82, 1.0)}/>
     <polygon class="gleam" points={stripe(@wall, -0.8, -0.62)}/>
-    if shown.shaft.exists() { <ShaftPicture shaft={shown.shaft}/> }
+    if shown.shaft.exists() { <ShaftPicture shaft={shown.shaft} name={name}/> }
     <polygon class="wall" points={@outline}/>
     <Roof radius={@wall[0].0}/>
   </g>
@@ -73,16 +73,18 @@ pub view Outline(shown: Tower) {
   <polygon class="outline" points={stripe(corners_of(wall_of(shown)), -1.0, 1.0)}/>
 }
 
-view ShaftPicture(shaft: Shaft) {
+// A made tower's shaft can be narrower than the ladder.
+view ShaftPicture(shaft: Shaft, name: Literal) {
   live wall: List<(F64, F64)> = [
     (shaft.brim_radius * pixels_per_meter, brim_y),
     (shaft.floor_radius * pixels_per_meter, floor_y),
   ]
   live rungs = List.filled_by(24, i => "M -6 {brim_y + 8.0 + F64(i) * 16.0} h 12").join(" ")
 
+  <clipPath id="shaft-{name}"><polygon points={stripe(@wall, -1.0, 1.0)}/></clipPath>
   <polygon class="shaft" points={stripe(@wall, -1.0, 1.0)}/>
   <polygon class="shade" points={stripe(@wall, -1.0, -0.6)}/>
-  <path class="ladder" d="M -6 {brim_y} V {floor_y} M 6 {brim_y} V {floor_y} {@rungs}"/>
+  <path class="ladder" clip-path="url(#shaft-{name})" d="M -6 {brim_y} V {floor_y} M 6 {brim_y} V {floor_y} {@rungs}"/>
 }
 
 view Roof(radius: F64) {
