@@ -62,6 +62,7 @@ test "the help opens and closes" {
   tab = open_tab("/")
   tab.click("Help")
   expect tab.has_text(css("dialog"), "Stars come at 50, 65 and 80 points.")
+  expect tab.texts(css("dialog h3")).has("The workshop")
   tab.press("escape")
   expect tab.count(css("dialog")) == 0
 }

@@ -110,6 +110,16 @@ fn switch_to(take to: Place) {
   if @here is :playing(:made(_)) | :bad_link(_) { step_to(to) } else { open(to) }
 }
 
+pub fn play_draft() { step_to(:playing(:made(workshop.plan))) }
+
+// The workshop shows a design's answer, so this waits for the race.
+pub fn reshape() {
+  some(:made(plan)) = copy @puzzle else return
+  if race.phase != :reviewing { return }
+  step_to(:workshop)
+  workshop.change(plan)
+}
+
 pub fn new_tower() {
   if @puzzle is some(:dealt(round, number)) {
     step_to(:playing(:dealt(round, pick_tower(round, number))))

@@ -1,8 +1,10 @@
 // The workshop: a tank to shape, and the curve that it drains along.
+import icons { Icon }
 import ../rules/made
 import ../rules/morning
 import ../rules/rounds
 import ../rules/tower { Tower }
+import ../state/game
 import ../state/workshop
 import ./controls { UndoButtons }
 import ./fittings { Fittings }
@@ -34,6 +36,7 @@ pub view Bench() {
       on.undo={workshop.undo_change()}
       on.redo={workshop.redo_change()}
     />
+    <button class="primary" on.click={game.play_draft()}><Icon name={icons.play}/>"Play it"</button>
     <SaveNotice/>
   </div>
 }

@@ -3,10 +3,11 @@ import browser
 import icons { Icon }
 import widgets/toasts
 import ../rules/design { Bore, Design }
-import ../rules/link { tick_text }
+import ../rules/link { query_of, tick_text }
 import ../rules/rounds { Round }
 import ../state/game
 import ../state/race
+import ../state/workshop
 import ./figures { Figures }
 import ./help { Help }
 import ./words { times_text }
@@ -75,7 +76,7 @@ pub view Brief() {
           <Icon name={icons.dices}/>"New tower"
         </button>
       }
-      if game.puzzle is not none {
+      if game.here is not :bad_link(_) {
         <button class="ghost small" on.click={await copy_link()}>
           <Icon name={icons.link}/>"Copy link"
         </button>
@@ -92,10 +93,18 @@ pub view Brief() {
   if @shows_help { <Help on.close={@shows_help = false}/> }
 }
 
+// The workshop's own address has no design in it, so there the link is its made tower's.
 fn copy_link() {
-  if await Clipboard.write(browser.window.location.href) {
+  address = browser.window.location
+  (link, otherwise) = if game.here == :workshop {
+    ("{address.origin}{address.pathname}?{query_of(workshop.plan)}", "Press Play it, and the")
+  } else {
+    (address.href, "The")
+  }
+
+  if await Clipboard.write(link) {
     toasts.show("Copied. Anyone who opens the link gets this same tower.", kind: :success)
   } else {
-    toasts.show("This browser wouldn't copy it. The page's address is the link.", kind: :warning)
+    toasts.show("This browser wouldn't copy it. {otherwise} page's address is the link.", kind: :warning)
   }
 }

@@ -1,6 +1,5 @@
 // The buttons under the chart.
 import icons { Icon }
-import ../rules/rounds { Round }
 import ../state/game
 import ../state/pad
 import ../state/race
@@ -25,7 +24,7 @@ pub view Controls() {
     </div>
     <div class="racing">
       <RaceButton/>
-      if race.phase == :reviewing and game.round is some(round) { <OnwardButton round={round}/> }
+      if race.phase == :reviewing { <OnwardButton/> }
     </div>
   </div>
 }
@@ -39,8 +38,12 @@ pub view UndoButtons(can_undo: Bool, can_redo: Bool, on.undo, on.redo) {
   </button>
 }
 
-view OnwardButton(round: Round) {
-  if round.next() is some(next) {
+view OnwardButton() {
+  if game.round is none {
+    <button class="onward primary" on.click={game.reshape()}>
+      <Icon name={icons.hammer}/>"Reshape"
+    </button>
+  } else if game.round?.next() is some(next) {
     <button class="onward primary" on.click={game.go_to(next)}>
       "Next round"<Icon name={icons.arrow_right}/>
     </button>

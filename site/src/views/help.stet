@@ -25,15 +25,30 @@ pub view Help(on.close) {
       "matter. Stars come at {score.one_star}, {score.two_stars} and {score.three_stars} points. "
       "Your first race on a tower is the one that counts, so take a new tower to try for more."
     </p>
+    <h3>"The workshop"</h3>
+    <p>
+      "Make a tower of your own. Drag the wall's seven handles, which each give a radius from 1.0 to "
+      "4.0 m, and watch the true curve follow. You can curve the wall, add a shaft that stays 0.3 m "
+      "inside it, and add a rush of up to two hours. A change stops when it meets a limit."
+    </p>
+    <p>
+      "Play it opens your design with its answer hidden, and Copy link shares it. A made tower's stars "
+      "count for no round, and its maker has seen the answer, so that score is on trust. After the "
+      "race, Reshape puts it in the workshop, where Undo brings your old draft back."
+    </p>
+    <p>
+      "You can also write a link by hand, with the radii from the floor up. Only the wall is needed: "
+      <code>"?wall=3,3,2.5,1.5,2.5,3,3&curved=1&shaft=0.5,1&rush=7:00-8:00x4"</code>
+    </p>
     <h3>"Your work"</h3>
     <p>
-      "This browser keeps your sketches, races and stars. If someone else is next at this computer, "
-      "Start over forgets them all."
+      "This browser keeps your sketches, races and stars, and the workshop's draft. If someone else is "
+      "next at this computer, Start over forgets them all."
     </p>
     <h3>"Keys"</h3>
     <p>
       "On the chart, ← and → move the pen along your curve, and ↑ and ↓ bend the curve there. Hold "
-      "Shift for small moves."
+      "Shift for small moves. In the workshop, Tab goes to each handle, and the arrows move it."
     </p>
     <shortcuts.Sheet commands={commands.all}/>
     <footer><button class="primary" on.click={on.close()}>"Close"</button></footer>
