@@ -10,6 +10,7 @@ import ../rules/sketch { Sketch }
 import ./pad
 import ./race
 import ./saves
+import ./tip
 import ./workshop
 
 pub var here = place_in(query()) else place_for(round_in(query()))
@@ -89,6 +90,9 @@ fn open(take to: Place) {
   @attempt = saved_attempt(@here)
   race.reset_clock()
   if @here == :workshop { workshop.catch_up() }
+
+  // A chart that's taken away never hears that the pointer has left it.
+  if @puzzle is none { tip.put_away() }
 }
 
 // Opens a place in such a way that Back returns from it.

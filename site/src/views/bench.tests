@@ -1,8 +1,8 @@
 // The ways between the workshop and a made tower.
 import test_tabs { BrowserTab, css, open_tab, wait }
 import ../steps {
-  draft_figures, drag_wall, draw, handle, hourly_levels, liters, open_workshop, race_to_the_end,
-  round_tab, scores, start_over, upright, wall,
+  aim, draft_figures, drag_wall, draw, handle, hourly_levels, liters, open_workshop,
+  race_to_the_end, round_tab, scores, start_over, upright, wall,
 }
 
 with test_tabs
@@ -37,6 +37,16 @@ test "Undo still works after Play it and Back, and a race that's left stops" {
   expect wall(tab) == upright
   tab.forward()
   expect hourly_levels(tab) == [9.0, 6.0, 3.0] and tab.is_visible("Reshape")
+}
+
+test "the pen's tip doesn't outlast the chart" {
+  tab = open_workshop()
+  tab.click("Play it")
+  aim(tab, 8.0, 6.0)
+  expect tab.count(css(".tip")) == 1
+  tab.back()
+  tab.click("Play it")
+  expect tab.count(css(".tip")) == 0
 }
 
 test "a copied link opens the same tower in another browser, and leaves its draft alone" {

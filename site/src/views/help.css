@@ -2,4 +2,4 @@
 h2:focus { outline: none }
 h3 { margin: 14px 0 2px }
 p { margin: 0 0 8px }
-code { overflow-wrap: anywhere }
+code { display: block; word-break: break-all }

@@ -57,3 +57,10 @@ test "saved progress is shown, unless it can't be read" {
   tab.visit("/")
   expect stars(tab, 2) == expected
 }
+
+test "in a low window, all nine tabs still fit beside the heading" {
+  tab = open_barrel()
+  tab.resize(1366, 600)
+  heading = tab.bounding_box(css("h1"))
+  expect tab.bounding_box(css(".rounds")).x > heading.x + heading.width
+}
