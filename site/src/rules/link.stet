@@ -3,6 +3,8 @@ import url { Param }
 import ./design { Bore, Design, Factor, Radius, ShaftRadius, Surge, Tick }
 import ./morning { clock_text }
 
+part proofs/link
+
 pub type Part = wall | curved | shaft | rush
 pub type Fault = invalid | repeated | without_wall
 
@@ -11,17 +13,23 @@ pub data Refusal { part: Part, fault: Fault }
 
 // Each design has just one spelling here, however its link was written.
 pub fn query_of(plan: Design) -> Text {
-  var query = "wall={radii_text(plan.wall)}"
-  if plan.is_curved { query.add("&curved=1") }
-  if plan.shaft != Bore {} {
-    query.add("&shaft={tenths_text(plan.shaft.floor)},{tenths_text(plan.shaft.brim)}")
-  }
+  params_of(plan).map(it => "{it.name}={it.value}").join("&")
+}
 
-  if plan.rush is some(it) {
-    query.add("&rush={tick_text(it.from)}-{tick_text(it.until)}x{it.factor}")
-  }
+fn params_of(plan: Design) -> List<Param> {
+  var params = [param(:wall, radii_text(plan.wall))].list()
+  if plan.is_curved { params.push(param(:curved, "1")) }
+  if plan.shaft != Bore {} { params.push(param(:shaft, shaft_text(plan.shaft))) }
+  if plan.rush is some(it) { params.push(param(:rush, rush_text(it))) }
+  params
+}
 
-  query
+fn param(part: Part, take value: Text) -> Param { Param { name: part.name, value } }
+
+fn shaft_text(shaft: Bore) -> Text { "{tenths_text(shaft.floor)},{tenths_text(shaft.brim)}" }
+
+fn rush_text(rush: Surge) -> Text {
+  "{tick_text(rush.from)}-{tick_text(rush.until)}x{rush.factor}"
 }
 
 fn radii_text(radii: [Radius]) -> Text { radii.map(it => tenths_text(it)).join(",") }
@@ -33,8 +41,14 @@ fn tenths_text(tenths: Int) -> Text {
 pub fn tick_text(tick: Tick) -> Text { clock_text(design.time_of(tick)) }
 
 // This is none if the query has no part of a design.
-pub fn design_in(query: Str) -> Design? {
-  params = url.parse_query(query)
+pub fn design_in(query: Str) -> Design? { design_of(url.parse_query(query)) }
+
+fn design_of(params: [Param]) -> Design? {
+  spec has_a_part = any part: Part { params.any(it => it.name == part.name) }
+  claim (succeeds and result is none) == not has_a_part
+  claim if has_a_part and not params.any(it => it.name == "wall") { fails }
+  claim if any part: Part { params.count(it => it.name == part.name) > 1 } { fails }
+
   first = Part.all.first_where(part => params.any(it => it.name == part.name)) else return none
   if first != :wall { fail Refusal { part: first, fault: :without_wall } }
 
@@ -54,9 +68,11 @@ fn value_of(params: [Param], part: Part) -> Text? {
 }
 
 fn read_wall(text: Str) -> List<Radius>? {
+  texts = text.split(',').list()
+  if texts.size != design.top_knot + 1 { return none }
   var wall = List<Radius>()
-  for radius in text.split(',') { wall.push(try Radius.of(try read_tenths(radius))) }
-  if wall.size == design.top_knot + 1 { wall } else { none }
+  for radius in texts { wall.push(try Radius.of(try read_tenths(radius))) }
+  wall
 }
 
 fn read_flag(text: Str) -> Bool? {
