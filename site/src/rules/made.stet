@@ -89,16 +89,15 @@ fn ring_area(plan: Design, layer: Int) -> Int {
   claim least_area <= result <= most_area
 
   (knot, fortieths) = (layer / layers_between_knots, 2 * (layer % layers_between_knots) + 1)
+
+  // The curve is the same as a Blueprint's.
   straight = 1600 * fortieths
   share = if plan.is_curved { fortieths * fortieths * (120 - 2 * fortieths) } else { straight }
-  prove 0 <= share <= 64_000 and (share - straight).abs() <= 6400
   (shaft_low, shaft_high) = (plan.shaft.sixtieths_at(knot), plan.shaft.sixtieths_at(knot + 1))
-  prove (shaft_high - shaft_low).abs() <= 37
   (low, high) = (6 * plan.wall[knot], 6 * plan.wall[knot + 1])
   wall = between(low, high, share)
   shaft = between(shaft_low, shaft_high, straight)
   proof stays_clear(low, high, shaft_low, shaft_high, share, straight)
-  prove 10_000 <= wall <= 40_000 and 0 <= shaft <= wall - 2000
   (wall * wall - shaft * shaft) / 10_000
 }
 

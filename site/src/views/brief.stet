@@ -105,6 +105,9 @@ fn copy_link() {
   if await Clipboard.write(link) {
     toasts.show("Copied. Anyone who opens the link gets this same tower.", kind: :success)
   } else {
-    toasts.show("This browser wouldn't copy it. {otherwise} page's address is the link.", kind: :warning)
+    toasts.show(
+      "This browser wouldn't copy it. {otherwise} page's address is the link.",
+      kind: :warning,
+    )
   }
 }

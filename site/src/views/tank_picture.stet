@@ -84,7 +84,11 @@ view ShaftPicture(shaft: Shaft, name: Literal) {
   <clipPath id="shaft-{name}"><polygon points={stripe(@wall, -1.0, 1.0)}/></clipPath>
   <polygon class="shaft" points={stripe(@wall, -1.0, 1.0)}/>
   <polygon class="shade" points={stripe(@wall, -1.0, -0.6)}/>
-  <path class="ladder" clip-path="url(#shaft-{name})" d="M -6 {brim_y} V {floor_y} M 6 {brim_y} V {floor_y} {@rungs}"/>
+  <path
+    class="ladder"
+    clip-path="url(#shaft-{name})"
+    d="M -6 {brim_y} V {floor_y} M 6 {brim_y} V {floor_y} {@rungs}"
+  />
 }
 
 view Roof(radius: F64) {

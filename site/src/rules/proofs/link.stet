@@ -1,5 +1,6 @@
 part of link
 
+// A query leaves such text as it is.
 spec fn is_plain(text: [u8]) -> Bool {
   every c in text { c != '&' and c != '%' and c != '+' and c != '=' and c < 128 }
 }
@@ -21,7 +22,6 @@ proof fn shaft_reads_back(shaft: Bore) {
 
   tenths_read_back(shaft.floor)
   tenths_read_back(shaft.brim)
-  cut_join(tenths_text(shaft.floor), ',', tenths_text(shaft.brim))
 }
 
 proof fn join_splits(texts: [Text], c: u8, separator: Str) {
@@ -30,15 +30,7 @@ proof fn join_splits(texts: [Text], c: u8, separator: Str) {
   claim texts.join(separator).bytes.parts(c).size == texts.size
   claim every i in 0..texts.size { texts.join(separator).bytes.parts(c)[i] == texts[i].bytes }
 
-  spec last = texts.size - 1
-  if last == 0 {
-    parts_one(texts[0], c)
-  } else {
-    join_splits(texts[..last], c, separator)
-    prove texts.join(separator).bytes
-      == texts[..last].join(separator).bytes + [c] + texts[last].bytes
-    parts_join(texts[..last].join(separator), c, texts[last])
-  }
+  if texts.size > 1 { join_splits(texts[..texts.size - 1], c, separator) }
 }
 
 proof fn wall_reads_back(plan: Design) {

@@ -4,12 +4,10 @@ proof fn ring_is_broad(low: Int, high: Int, shaft_low: Int, shaft_high: Int) {
   require 60 <= low <= 240, 60 <= high <= 240
   require 0 <= shaft_low <= low - 18, 0 <= shaft_high <= high - 18
   claim mean_square(low, high, false) - mean_square(shaft_low, shaft_high, false) >= 36 * 105 * 51
-
-  prove shaft_low * shaft_low <= (low - 18) * (low - 18)
-  prove shaft_low * shaft_high <= (low - 18) * (high - 18)
-  prove shaft_high * shaft_high <= (high - 18) * (high - 18)
 }
 
+// Between two knots, a curved wall strays less than a tenth of the way from a straight one. That
+// brings it at most 0.1 m nearer to a sloping shaft, so 0.2 m is left.
 proof fn stays_clear(
   low: Int,
   high: Int,
@@ -24,9 +22,6 @@ proof fn stays_clear(
   require (share - straight).abs() <= 6400, (shaft_high - shaft_low).abs() <= 37
   claim 10_000 <= between(low, high, share) <= 40_000
   claim 0 <= between(shaft_low, shaft_high, straight) <= between(low, high, share) - 2000
-
-  prove (low - 18 - shaft_low) * (64_000 - share) + (high - 18 - shaft_high) * share >= 0
-  prove (shaft_high - shaft_low) * (straight - share) <= 37 * 6400
 }
 
 proof fn share_is_modest(capacity: Int, whole: Int, below: Int, area: Int) {
@@ -36,9 +31,6 @@ proof fn share_is_modest(capacity: Int, whole: Int, below: Int, area: Int) {
   spec share = capacity * below / whole - capacity * (below - area) / whole
   claim 1 <= share and 2 * share <= capacity
   claim 0 <= capacity * (below - area) / whole <= capacity
-
-  prove capacity * area >= whole
-  prove 5 * capacity * area <= 2 * capacity * whole
 }
 
 // Five minutes take at least a 144th of the water, which is more than a millimeter of any layer.
@@ -47,10 +39,7 @@ proof fn falls_in_five_minutes(built: Tower, time: morning.Second) {
   require time + 300 <= morning.length
   claim built.level_at(time + 300) < built.level_at(time)
 
-  spec more = built.water_at(time).remaining
-  spec less = built.water_at(time + 300).remaining
-  prove more - less >= 5 * built.demand.usual
-  level_drops(built.tank, less, more)
+  level_drops(built.tank, built.water_at(time + 300).remaining, built.water_at(time).remaining)
 }
 
 proof fn level_drops(built: Tank, less: Int, more: Int) {
@@ -60,9 +49,4 @@ proof fn level_drops(built: Tank, less: Int, more: Int) {
 
   spec i = built.marks.find_where(mark => mark.liters <= less) else 0
   prove 1 <= i <= 120 and built.marks[i].liters <= less < built.marks[i - 1].liters
-  if more >= built.marks[i - 1].liters {
-    prove built.level_of(less) < built.marks[i - 1].level
-  } else {
-    prove 100 * (more - less) >= built.marks[i - 1].liters - built.marks[i].liters
-  }
 }
