@@ -52,6 +52,17 @@ class OutlineTests(unittest.TestCase):
                 with self.subTest(round=round_number, tower=tower):
                     self.assert_dashed_all_round(f"/?round={round_number}&tower={tower}")
 
+    def test_made_towers_are_dashed_all_round(self):
+        for query in [
+            "wall=3,3,3,3,3,3,3",
+            "wall=2,2,2,2,2,2,2&rush=7:00-7:20x5",
+            "wall=1,1,1,1,1,1,1&shaft=0.7,0.7&rush=6:00-8:00x5",
+            "wall=4,4,4,4,4,4,4&rush=9:40-10:00x5",
+            "wall=4,1,4,1,4,1,4&curved=1",
+        ]:
+            with self.subTest(query=query):
+                self.assert_dashed_all_round(f"/?{query}")
+
 
 if __name__ == "__main__":
     unittest.main()
