@@ -62,6 +62,7 @@ test "the usual rate is the nearest to emptying the shape, and the marks follow 
 
     traced = curve.traced_by(built)
     expect score.stars_earned(traced, traced) == 3
+    expect score.stars_earned(samples.in_whole_pixels(traced), traced) == 3
   }
 }
 

@@ -1,15 +1,6 @@
 import codec
 import sha256
-import ./pen { Point }
-
-// A perfect tracing on a phone's chart, whose pixels are 60 mm tall.
-fn in_whole_pixels(traced: curve.Curve) -> curve.Curve {
-  path = List.filled_by(49, step => {
-    Point { time: curve.time_of(step), level: (traced.levels[step] + 30) / 60 * 60 }
-  })
-
-  Sketch().with_stroke(path, 60).curve()
-}
+import ./samples { in_whole_pixels }
 
 test "every tower can be built, fits its picture, and has a curve that earns three stars" {
   set_time_limit(120s)

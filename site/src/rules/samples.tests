@@ -3,6 +3,8 @@ import random { Rng }
 import ./curve { Curve }
 import ./design { Bore, Design, Radius, Surge }
 import ./morning { Demand, Rush }
+import ./pen { Point }
+import ./sketch { Sketch }
 import ./tank { Mark, Tank }
 import ./tower { Shaft, Tower }
 
@@ -57,4 +59,13 @@ pub fn random_design(edit rng: Rng) -> Design {
 
 fn often_extreme(edit rng: Rng, low: Int, high: Int) -> Int {
   [low, high, rng.between(low, high), rng.between(low, high)][rng.below(4)]
+}
+
+// A perfect tracing on a phone's chart, whose pixels are 60 mm tall.
+pub fn in_whole_pixels(traced: Curve) -> Curve {
+  path = List.filled_by(49, step => {
+    Point { time: curve.time_of(step), level: (traced.levels[step] + 30) / 60 * 60 }
+  })
+
+  Sketch().with_stroke(path, 60).curve()
 }
