@@ -81,7 +81,7 @@ fn lesson(worst: Span?, real: Tower) -> Remark {
 
   Remark {
     headline: "The level {falls}, {hours_text(span.from, span.until)}.",
-    detail: "{cause} Redraw that part to reshape your tower.",
+    detail: "{cause} Redraw that part, and watch your tower change.",
   }
 }
 

@@ -143,5 +143,7 @@ test "the lesson gives the tower's own rush" {
   race_to_the_end(tab)
   expect remark(tab)
     .starts_with("The level fell {fall} m, and yours fell 1.00 m, from 7:00 to 7:20.")
-  expect remark(tab).contains("The rush was draining it {times} as fast.")
+  expect remark(tab).ends_with(
+    "The rush was draining it {times} as fast. Redraw that part, and watch your tower change."
+  )
 }
