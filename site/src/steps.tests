@@ -110,3 +110,5 @@ pub fn wall(tab: BrowserTab) -> Text { tab.texts(css(".handle")).reversed().join
 pub const upright = "3.0 3.0 3.0 3.0 3.0 3.0 3.0"
 
 pub fn draft_figures(tab: BrowserTab) -> Text { tab.texts(css(".holds, .rate")).join(". ") }
+
+pub fn switch_unit(tab: BrowserTab) { tab.click("Gallons") }

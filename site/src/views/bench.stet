@@ -5,6 +5,7 @@ import ../rules/morning
 import ../rules/rounds
 import ../rules/tower { Tower }
 import ../state/game
+import ../state/preferences
 import ../state/workshop
 import ./controls { UndoButtons }
 import ./fittings { Fittings }
@@ -13,6 +14,7 @@ import ./lathe { Lathe }
 import ./save_notice { SaveNotice }
 import ./scale { chart_width, picture_height, plot_left, plot_right }
 import ./trace { Trace }
+import ./words { rate_text, volume_text }
 
 pub view Bench() {
   live built = made.tower_of(workshop.plan)
@@ -42,13 +44,13 @@ pub view Bench() {
 }
 
 view TrueCurve(built: Tower) {
-  live holds = "Holds {built.tank.capacity().with_commas()} L"
+  live holds = "Holds {volume_text(built.tank.capacity(), preferences.unit)}"
 
   <svg
     class="true-curve"
     viewBox="0 0 {chart_width} {picture_height}"
     role="img"
-    aria-label="The true curve. {@holds}, at {built.demand.usual.with_commas()} L/min."
+    aria-label="The true curve. {@holds}, at {rate_text(built.demand.usual, preferences.unit)}."
   >
     <text x={plot_left} y="32">"Water level, in meters"</text>
     <text class="holds" x={plot_right} y="32">{@holds}</text>

@@ -10,6 +10,7 @@ import ../state/race
 import ../state/workshop
 import ./figures { Figures }
 import ./help { Help }
+import ./unit_switch { UnitSwitch }
 import ./words { times_text }
 
 table advice(round: Round) -> Str {
@@ -62,6 +63,7 @@ pub view Brief() {
       }
     </p>
     <div class="tools">
+      if game.here is not :bad_link(_) { <UnitSwitch/> }
       if game.puzzle is not none {
         <button
           class="ghost small"

@@ -5,6 +5,7 @@ import widgets/dialog
 import ../rules/morning { Second, clock_text }
 import ../state/game
 import ../state/pad
+import ../state/preferences
 import ./words { meters_text }
 
 const interval = 20 * 60
@@ -13,7 +14,7 @@ data Reading { time: Text, drawn: Text, left: Text, real: Text, yours: Text }
 Reading is fields.Fields
 
 fn reading_at(time: Second) -> Reading {
-  water = game.real.water_at(time)
+  water = preferences.unit.tally(game.real.water_at(time))
   Reading {
     time: clock_text(time),
     drawn: water.drawn.with_commas(),
@@ -31,8 +32,8 @@ pub view Figures(on.close) {
   live readings = List.filled_by(morning.length / interval + 1, i => reading_at(i * interval))
   live columns = [
     column("time", "Time"),
-    column("drawn", "Liters drawn"),
-    column("left", "Liters left"),
+    column("drawn", "{preferences.unit.title} drawn"),
+    column("left", "{preferences.unit.title} left"),
     column("real", "Real"),
     column("yours", "Yours"),
   ]

@@ -1,6 +1,8 @@
 // The chart's grid and labels, and the town's demand along the same hours.
 import ../rules/morning { Demand, clock_text }
+import ../state/preferences
 import ./scale { brim_y, chart_width, floor_y, plot_left, plot_right, plot_width, x_of, y_of }
+import ./words { rate_text }
 
 const hour = 3600
 const demand_floor_y = 526.0
@@ -56,7 +58,7 @@ pub view DemandStrip(demand: Demand) {
     />
     <text class="rush-rate" x={middle} y={demand_floor_y - 32.0}>"Rush ×{demand.factor()}"</text>
     <text class="rush-rate" x={middle} y={demand_floor_y - 13.0}>
-      "{demand.rate_at(rush.from).with_commas()} L/min"
+      {rate_text(demand.rate_at(rush.from), preferences.unit)}
     </text>
   }
 }
@@ -66,7 +68,7 @@ view UsualRate(demand: Demand, y: F64) {
   live before = demand.rush.map(it => x_of(it.from) - plot_left) else 0.0
   live after = demand.rush.map(it => plot_right - x_of(it.until)) else plot_width
   live x = if @before > @after { plot_left + 8.0 } else { plot_right - 8.0 }
-  live rate = "{demand.usual.with_commas()} L/min"
+  live rate = rate_text(demand.usual, preferences.unit)
 
   <text class="rate" class.early={@before > @after} x={@x} y={y}>
     if max(@before, @after) < usual_label_width {

@@ -1,10 +1,12 @@
-// The morning's clock, and the count of liters at that time.
+// The morning's clock, and the count of water at that time.
 import ../rules/morning { clock_text }
 import ../state/game
+import ../state/preferences
 import ../state/race
+import ./words { count_text }
 
 pub view Ledger() {
-  live water = game.real.water_at(race.time)
+  live water = preferences.unit.tally(game.real.water_at(race.time))
 
   <div class="ledger">
     <input
@@ -19,15 +21,15 @@ pub view Ledger() {
     />
     <p class="sum">
       <span class="clock">{clock_text(race.time)}</span>
-      <Amount liters={@water.drawn} label="drawn"/>
+      <Amount count={@water.drawn} label="drawn"/>
       <span>"+"</span>
-      <Amount liters={@water.remaining} label="left"/>
+      <Amount count={@water.remaining} label="left"/>
       <span>"="</span>
-      <Amount liters={@water.start} label="in all"/>
+      <Amount count={@water.start} label="in all"/>
     </p>
   </div>
 }
 
-view Amount(liters: Int, label: Str) {
-  <span class="amount"><b>"{liters.with_commas()} L"</b>" {label}"</span>
+view Amount(count: Int, label: Str) {
+  <span class="amount"><b>{count_text(count, preferences.unit)}</b>" {label}"</span>
 }
