@@ -30,6 +30,13 @@ def tap(chart, corner):
     chart.release(corner)
 
 
+def switch_unit():
+    browser.evaluate("document.querySelector('[role=switch]').click()")
+
+
+IN_ALL = "document.querySelector('.amount:last-child')?.textContent"
+
+
 def race():
     click("Race!")
     click("Skip")
@@ -59,6 +66,13 @@ class SavingTests(unittest.TestCase):
         wait_for("!document.querySelector('.points')")
         browser.evaluate("history.back()")
         wait_for("window.isLeft && !document.querySelector('.sketched, .traced, .earned')")
+
+    def test_a_frozen_page_that_back_brings_out_shows_the_latest_unit(self):
+        Chart()
+        visit("/?round=2&tower=1")
+        switch_unit()
+        browser.evaluate("history.back()")
+        wait_for(f"window.isLeft && {IN_ALL} == '74,180 gal in all'")
 
     def test_every_tower_can_be_raced_and_kept_and_then_forgotten(self):
         chart = Chart()
@@ -91,6 +105,8 @@ class SavingTests(unittest.TestCase):
         race()
         wait_for("document.querySelector('.points')?.innerText == '100'")
         wait_for("document.querySelector('.save-notice')")
+        switch_unit()
+        wait_for(f"{IN_ALL} == '74,180 gal in all'")
 
 
 if __name__ == "__main__":

@@ -7,7 +7,7 @@ import ./rules/rounds { Round }
 import ./rules/samples { designed }
 import ./rules/score
 import ./rules/sketch { Sketch }
-import ./steps { draw, handle, hourly_levels, round_tab, scores, stars, start_over }
+import ./steps { draw, handle, hourly_levels, round_tab, scores, stars, start_over, switch_unit }
 
 // Each design is a barrel but for its waist, so that radius in meters stands for it.
 type Place = dealt(Round, Int) | made(Int) | workshop
@@ -18,6 +18,7 @@ data Browser {
   first_races: Map<Place, Int> = Map(),
   last_towers: Map<Round, Int> = Map(),
   draft: Int = 3,
+  is_in_gallons: Bool = false,
 }
 
 // `left` has the places that Back returns to, since the last link was followed. `drafts` has those
@@ -29,6 +30,7 @@ data Screen {
   is_racing: Bool = false,
   left: List<Place> = [],
   drafts: List<Int> = [3],
+  is_in_gallons: Bool = false,
 }
 
 type Move =
@@ -103,13 +105,15 @@ fn Browser.open(edit self, place: Place, left: [Place] = [], drafts: [Int] = [])
     entry: @first_races.get(place),
     left,
     drafts: if is_stale { [@draft].list() } else { drafts.list() },
+    is_in_gallons: @is_in_gallons,
   }
 }
 
 fn Browser.go(edit self, edit screen: Screen, place: Place, is_a_step: Bool) {
   @note_tower(screen.place)
   if is_a_step { screen.left.push(screen.place) }
-  screen = @open(place, left: screen.left, drafts: screen.drafts)
+  opened = @open(place, left: screen.left, drafts: screen.drafts)
+  screen = Screen { ..opened, is_in_gallons: screen.is_in_gallons }
 }
 
 fn Browser.stars_in(self, round: Round) -> Int {
@@ -213,6 +217,8 @@ fn Browser.play(edit self, edit screen: Screen, tab: BrowserTab, move: Move) {
 
 fn Browser.expect_to_see(self, screen: Screen, tab: BrowserTab) {
   expect tab.address() == link(screen.place)
+  expect tab.texts(css(".rate"))[0]
+    .ends_with(if screen.is_in_gallons { " gal/min" } else { " L/min" })
   if screen.place == :workshop {
     expect tab.attribute(handle(6), "aria-valuenow") == "{screen.draft()}"
     expect tab.is_enabled("Undo") == screen.allows(:undo_shape)
@@ -229,18 +235,30 @@ fn Browser.expect_to_see(self, screen: Screen, tab: BrowserTab) {
   expect stars(tab, 4) == @stars_in(:oddball) and stars(tab, 5) == @stars_in(:rush)
 }
 
-// `pick` chooses the next move in a window.
+// `pick` chooses the next move in a window. The unit is switched now and then between the moves.
 fn play_session(seed: Int, start: Place, pick: fn(edit Rng, Screen) -> Move) {
-  var rng = random.new(seed)
+  var rng = random.new(seed), switches = random.new(seed + 100)
   var browser = Browser {}
   tabs = [open_tab(link(start)), open_tab(link(start))]
   var screens = [browser.open(start), browser.open(start)]
   for _ in 0..40 {
     window = rng.below(2)
+    if switches.chance(0.15) {
+      switch_unit(tabs[window])
+      screens[window].is_in_gallons = not screens[window].is_in_gallons
+      browser.is_in_gallons = screens[window].is_in_gallons
+    }
+
     if rng.chance(0.05) {
       start_over(tabs[window])
-      browser = Browser { last_towers: browser.last_towers }
-      for edit screen in screens { screen = Screen { place: screen.place, left: screen.left } }
+      browser = Browser { last_towers: browser.last_towers, is_in_gallons: browser.is_in_gallons }
+      for edit screen in screens {
+        screen = Screen {
+          place: screen.place,
+          left: screen.left,
+          is_in_gallons: screen.is_in_gallons,
+        }
+      }
     } else {
       move = pick(edit rng, screens[window])
       browser.play(edit screens[window], tabs[window], move)

@@ -9,9 +9,11 @@ import ../rules/place { Puzzle }
 import ../rules/progress { Progress }
 import ../rules/rounds { Round, TowerNumber }
 import ../rules/sketch { Sketch }
+import ../rules/units { Unit }
 
 const bests_key = "progress"
 const draft_key = "draft"
+const unit_key = "unit"
 
 // A text that the browser wouldn't take, and the one that it was to replace.
 data Unsaved { text: Text, replaces: Text? }
@@ -49,6 +51,10 @@ pub fn draft() -> Design {
   saved else design.barrel()
 }
 
+pub fn unit() -> Unit { Unit.from_name(text_at(unit_key) else "") else :liters }
+
+pub fn keep_unit(chosen: Unit) { save(unit_key, chosen.name) }
+
 pub fn keep_draft(plan: Design) { save(draft_key, link.query_of(plan)) }
 
 pub fn keep_sketch(puzzle: Puzzle, drawn: Sketch) { save(sketch_key(puzzle), json.encode(drawn)) }
@@ -66,7 +72,6 @@ fn keep_race(puzzle: Puzzle, raced: Curve, real: Curve) {
 
 // Removing a key works even when the browser's storage is full.
 pub fn forget_all_work() {
-  @unsaved.clear()
   for key in Storage.keys(:local) {
     if ["sketch/", "race/", bests_key, draft_key].any(start => key.starts_with(start)) {
       _ = Storage.set(:local, key, none)
@@ -75,26 +80,36 @@ pub fn forget_all_work() {
 
   @slot.set(Progress {})
   @restarts.change(count => count = count +% 1)
+  drop_unsaved_work()
 }
 
 fn text_at(key: Str) -> Text? {
   if @unsaved.get(key) is some(waiting) { waiting.text } else { Storage.get(:local, key) }
 }
 
-// Whatever failed earlier is tried again too, unless another window has saved over it since.
 fn save(key: Str, text: Str) {
   @unsaved[key] = Unsaved { text, replaces: Storage.get(:local, key) }
-  for waiting_key, waiting in replace(edit @unsaved, Map()) {
-    if Storage.get(:local, waiting_key) != waiting.replaces { continue }
-    if not Storage.set(:local, waiting_key, waiting.text) { @unsaved[waiting_key] = waiting }
-  }
-
+  write_unsaved()
   if @slot.has_failed { @slot.set(stored_bests().merged_with(@bests)) }
 }
 
+// Whatever failed earlier is tried again too, unless another window has saved over it since.
+fn write_unsaved() {
+  for key, waiting in replace(edit @unsaved, Map()) {
+    if Storage.get(:local, key) != waiting.replaces { continue }
+    if not Storage.set(:local, key, waiting.text) { @unsaved[key] = waiting }
+  }
+}
+
 fn drop_unsaved() {
-  @unsaved.clear()
+  drop_unsaved_work()
   if @slot.has_failed { @slot.set(stored_bests()) }
+}
+
+// The unit outlasts a Start over, which may well have made room for it.
+fn drop_unsaved_work() {
+  @unsaved.retain((key, _) => key == unit_key)
+  write_unsaved()
 }
 
 // A slot that has failed to save stops following the other windows.
