@@ -1,5 +1,5 @@
-import test_tabs { css }
-import ../steps { draw, open_barrel, race_to_the_end }
+import test_tabs { css, open_tab }
+import ../steps { draw, open_barrel, race_to_the_end, switch_unit }
 
 test "the numbers are offered only after the race, and give every twenty minutes" with test_tabs {
   tab = open_barrel()
@@ -29,4 +29,18 @@ test "going Back under the numbers doesn't give away an unraced tower's" with te
   tab.click("Numbers")
   tab.back()
   expect tab.address() == "/?round=5&tower=1" and tab.count(css("tbody tr")) == 0
+}
+
+test "on a small phone, the gallons and their headings fit their columns" with test_tabs {
+  tab = open_tab("/?wall=4,4,4,4,4,4,4&rush=9:40-10:00x5")
+  tab.resize(360, 740)
+  switch_unit(tab)
+  draw(tab, [(8.0, 6.0)])
+  race_to_the_end(tab)
+  tab.click("Numbers")
+  expect tab.texts(css("tbody tr"))[12] == "10:00 159,349 0 0.00 m 0.00 m"
+  expect tab.bounding_box(css("table")).width < tab.bounding_box(css("dialog")).width
+  for text in ["Gallons drawn", "Gallons left", "109,552", "149,390"] {
+    expect not tab.overflows_horizontally(css("th, td", text: text))
+  }
 }

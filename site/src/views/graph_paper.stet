@@ -1,5 +1,6 @@
 // The chart's grid and labels, and the town's demand along the same hours.
 import ../rules/morning { Demand, clock_text }
+import ../rules/units { Unit }
 import ../state/preferences
 import ./scale { brim_y, chart_width, floor_y, plot_left, plot_right, plot_width, x_of, y_of }
 import ./words { rate_text }
@@ -13,8 +14,12 @@ const rush_height = 54.0
 const line_height = 18.0
 
 // The room that the labels take on a phone, where they're largest.
-const rush_label_width = 96.0
 const usual_label_width = 240.0
+
+table rush_label_width(unit: Unit) -> F64 {
+  :liters  => 96.0
+  :gallons => 112.0
+}
 
 pub view GraphPaper() {
   for meters in 0..=12 {
@@ -46,7 +51,7 @@ pub view DemandStrip(demand: Demand) {
   />
   if demand.rush is some(rush) {
     (left, width) = (x_of(rush.from), x_of(rush.until) - x_of(rush.from))
-    margin = rush_label_width / 2.0
+    margin = rush_label_width(preferences.unit) / 2.0
     middle = (left + width / 2.0).clamp(margin, chart_width - margin)
     <rect class="rush-hours" x={left} y={brim_y} width={width} height={floor_y - brim_y}/>
     <rect

@@ -1,5 +1,5 @@
 import test_tabs { BrowserTab, css, open_tab }
-import ../steps { chart, hourly_levels, draw, liters, number_in, race_to_the_end }
+import ../steps { chart, hourly_levels, draw, liters, number_in, race_to_the_end, switch_unit }
 
 with test_tabs
 
@@ -45,12 +45,25 @@ test "the least tower and the greatest give their own rush, on a desktop and on 
   expect hourly_levels(tab, ".traced") == levels
 }
 
+test "the greatest tower's gallons can be read whole, on a desktop and on a small phone" {
+  (width, height) = each((1280, 800), (360, 740))
+  tab = open_tab("/?wall=4,4,4,4,4,4,4&rush=9:40-10:00x5")
+  tab.resize(width, height)
+  switch_unit(tab)
+  expect liters(tab) == "159,349 gal"
+  expect tab.texts(css(".rate, .rush-rate"))
+    == ["The town draws 498 gal/min", "Rush ×5", "2,490 gal/min"]
+  expect_legible(tab)
+  expect not tab.overflows_horizontally(css("html"))
+}
+
 fn clock(tick: Int) -> Text { "{6 + tick / 3}:{tick % 3 * 2}0" }
 
-test "a rush can be read wherever it falls" {
+test "a rush can be read wherever it falls, in either unit" {
   set_time_limit(120s)
   length = each(1..=6)
   tab = open_tab("/")
+  if each(false, true) { switch_unit(tab) }
   for from in 0..=12 - length {
     rush = "{clock(from)}-{clock(from + length)}x{2 + (from + length) % 4}"
     tab.visit("/?wall=4,4,4,4,4,4,4&rush={rush}")

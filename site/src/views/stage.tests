@@ -1,5 +1,5 @@
 import test_tabs { BrowserTab, css, open_blank_tab }
-import ../steps { draw, open_barrel, race_to_the_end }
+import ../steps { draw, open_barrel, race_to_the_end, switch_unit }
 
 with test_tabs
 
@@ -60,4 +60,39 @@ test "it all stays in view on a phone without another scroll, whatever the page 
   }
 
   expect tab.bounding_box(css(".chart")) == chart
+}
+
+test "the coach's longest lesson fits a small phone, in either unit" {
+  tab = open_blank_tab()
+  tab.add_touch_screen()
+  tab.set_storage_full(true)
+  tab.visit("/?round=7&tower=2")
+  tab.resize(360, 740)
+  if each(false, true) { switch_unit(tab) }
+  scroll_to_the_game(tab)
+  draw(tab, [(7.0, 7.0), (8.0, 6.0), (9.0 + 2.0 / 3.0, 5.0)])
+  race_to_the_end(tab)
+  expect tab.has_text(css(".coach"), "The ring of water is broader")
+  expect_all_in_view(tab, 360, 740)
+}
+
+test "the largest amounts stay apart under the clock, and switching moves nothing" {
+  set_time_limit(120s)
+  tab = open_blank_tab()
+  tab.visit("/?wall=4,4,4,4,4,4,4&rush=9:40-10:00x5")
+  draw(tab, [(8.0, 6.0)])
+  race_to_the_end(tab)
+  tab.type("Time of morning", "220")
+  for (width, height) in [(320, 568), (360, 740), (770, 900), (1000, 800), (1280, 800)] {
+    tab.resize(width, height)
+    tab.scroll_by(css(".coach"), 0.0, -5000.0)
+    before = tab.bounding_boxes(css(".chart, .ledger, .below"))
+    for _ in 0..2 {
+      switch_unit(tab)
+      expect tab.bounding_boxes(css(".chart, .ledger, .below")) == before
+      expect not tab.overflows_horizontally(css(".sum"))
+      boxes = tab.bounding_boxes(css(".sum > span:not(.amount), .amount b"))
+      for i, box in boxes { expect not boxes[..i].any(other => other.overlaps(box)) }
+    }
+  }
 }

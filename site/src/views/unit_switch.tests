@@ -1,4 +1,4 @@
-import test_tabs { BrowserTab, css, open_tab, wait }
+import test_tabs { BrowserTab, css, open_blank_tab, open_tab, wait }
 import ../steps {
   drag_wall, draw, hourly_levels, liters, open_barrel, open_workshop, race_to_the_end, scores,
   switch_unit, upright, wall,
@@ -110,4 +110,25 @@ test "the keys work the switch, and from there they still undo and redo the sket
 
 test "a link that opens no tower has no switch" {
   expect not open_tab("/?wall=9").is_visible("Gallons") and open_barrel().is_visible("Gallons")
+}
+
+test "a finger works the switch, which covers nothing and adds no row to a phone's tools" {
+  set_time_limit(120s)
+  tab = open_blank_tab()
+  tab.add_touch_screen()
+  tab.visit(each("/?round=5&tower=1", "/?workshop"))
+  for width in [360, 390, 760, 770, 940, 950, 1280] {
+    tab.resize(width, 740)
+    box = tab.bounding_box(css(".unit-switch"))
+    expect box.y >= 0.0 and box.x + box.width <= F64(width) and box.height >= 36.0
+    others = tab.bounding_boxes(css("[role=tab], .brief p, .tools button"))
+    expect not others.any(other => other.overlaps(box))
+    expect not tab.overflows_horizontally(css("html"))
+    expect tab.bounding_box(css(".tools")).height == tab.bounding_box("Help").height
+    expect tab.bounding_box(css("h1")).height < 30.0
+    for rate in [" gal/min", " L/min"] {
+      tab.tap("Gallons")
+      expect tab.texts(css(".rate"))[0].ends_with(rate)
+    }
+  }
 }
