@@ -8,13 +8,13 @@ pub view Help(on.close) {
   <dialog.Dialog class="help" aria-labelledby="help-title" on.close={on.close()}>
     <h2 id="help-title" tabindex="-1" autofocus>"How it works"</h2>
     <p>
-      "The round tank is full at 6:00, and the town drinks it dry at 10:00. The same liters make a "
+      "The round tank is full at 6:00, and the town drinks it dry at 10:00. The same water makes a "
       "thin layer in a bulge and a thick one in a neck, so the level creeps through one and races "
       "through the other. Draw how it falls, and then race it."
     </p>
     <h3>"Your tower"</h3>
     <p>
-      "Any curve that falls all the way is right for some tower, with the same liters and the same "
+      "Any curve that falls all the way is right for some tower, with the same water and the same "
       "town. The race builds that tower, and lays the real one's dashed outline over it. No tower "
       "can make its level rise or stand still, so such a stretch is hatched in red."
     </p>
@@ -24,6 +24,12 @@ pub view Help(on.close) {
       "which is whether you fall as far as it does in each twenty minutes. How fast you draw doesn't "
       "matter. Stars come at {score.one_star}, {score.two_stars} and {score.three_stars} points. "
       "Your first race on a tower is the one that counts, so take a new tower to try for more."
+    </p>
+    <h3>"Liters or gallons"</h3>
+    <p>
+      "The Gallons switch shows the water in US gallons, at any time. A gallon is about 3.785 liters. "
+      "Lengths stay in meters, and no tower or score changes. This browser keeps your choice, even "
+      "through Start over."
     </p>
     <h3>"The workshop"</h3>
     <p>
