@@ -71,3 +71,72 @@ README.md names the first four, at least in part. Each was tried, and could hurt
    row of tabs. The row scrolls, but looks complete.
 7. **Should a double click on "Forget it all" draw?** Its second click lands on the chart, so the
    next student finds a point there.
+
+## 2027-01-09, a second look, at c26a957
+
+The code is the same as above, so those findings stand and weren't tried again. This too was in
+headless Chromium, with touch, a stylus and high contrast emulated.
+
+These turned up nothing more than what's listed below:
+
+- All 7,992 generated towers, compared with each other. The coach's lesson for 36,000 tapped sketches
+  in a separate model, of which two were then played on the page.
+- 2,700 random clicks, strokes, keys and Backs, by mouse and by finger. There was no error, and the
+  sum under the clock always added up.
+- A round by the keyboard alone, a stylus, a resize and an Undo in mid-stroke, Ctrl+Z after the focused
+  button has gone and under Help, and 141 Undos back to the draft that Reshape replaced.
+- Back to the workshop after another window's Start over, with the page frozen and with it loaded
+  afresh. A browser that's closed or killed, plain http under another name, and a processor six times
+  slower.
+- Dark mode, large text, phones on their side, and README.md's phone fits with touch on. Second clicks
+  on Skip, Play it and Reshape, in windows from 360 to 1,920 px wide.
+
+### Bugs, worst first
+
+**1. In high contrast, every score shows three stars.**
+- Input: turn on forced colors, as Windows' contrast themes do. In Chromium's DevTools, that's
+  Rendering, and then `forced-colors: active`. In a fresh browser, open the barrel, tap 6 m at 8:00,
+  and race.
+- Right answer: 39 points and no stars, and no stars on any tab. The first star comes at 50.
+- What it did: it showed "39 ★★★", with three solid stars under each of the seven other rounds, which
+  had never been played. Earned and unearned stars are the same shape and color, in the light theme
+  and the dark, so a student can't see what they've won. Only the selected tab tells them apart.
+
+**2. Breakfast rush has one tower under several numbers, and each gets a first race.**
+- Input: in a fresh browser, open the barrel, tap 6 m at 8:00, and race for 39. Open
+  `/?round=5&tower=59`, tap the true curve that has just been shown, and race.
+- Right answer: another tower, or else only practice. README.md says that each round has 999 towers,
+  that only the first race on a tower counts, and that New tower picks one that hasn't been raced here.
+- What it did: tower 59 is tower 1, with the same tank, 280,800 L, rate and rush, and just the same
+  picture. It scored 100 as a first race, and the round got three stars. Towers 136, 413, 609 and 814
+  are that tower too. The round has only 290 different towers, and 970 of its numbers have a twin. No
+  other round has any.
+- It needs no link. Racing and pressing New tower by turns, the fifteenth press dealt tower 498 as
+  unraced, after its twin 561 had been raced.
+
+**3. The coach can call the tank wider than the student's tower where it's narrower.**
+- Input: open `/?round=1&tower=9`, tap 7 m at 7:00 and 6 m at 8:20, and race.
+- Right answer: a reason that agrees with the two towers. From 6:40 to 7:00, the real level goes from
+  7.15 to 6.34 m, and the student's from 8.67 to 7.00 m. The real tank is the narrower at every one of
+  those heights: 9.3 m² against 13.5 above 7 m, and 32.1 against 91.1 below. Its level fell less because
+  it had reached the wide drum sooner.
+- What it did: it said of those twenty minutes, "The tank is wider there than you drew it", beside a
+  dashed outline that's inside the student's tower there. That's true only of two different heights,
+  one in each tower. `/?round=1&tower=7` does the same, with 9 m at 7:20, 8 m at 8:20 and 4 m at 9:20.
+  In the model it was about one possible sketch in a hundred in Two drums, and none in other rounds.
+
+### For the owner to decide
+
+1. **Are six answers enough for Breakfast rush?** A barrel's width doesn't change its curve, so the
+   round has just six true curves, one for each rush's hours. One New tower in six has the answer that
+   was just shown. That would still be so with bug 2 mended.
+2. **Should the area be exact at a neck?** On `/?wall=3,3,3,1,3,3,3`, point at 6 m. The gauge says
+   "Level 6.00 m, Area 3.5 m²", where a radius of 1.0 m gives 3.1. On
+   `/?wall=4,4,4,1,4,4,4&shaft=0.7,0.7` it says 2.1 for 1.6. A student who checks by πr² will disagree.
+3. **Should a wide tower's surface look round?** On the barrel, tap 11.7 m at 7:00 and 4 m at 8:00,
+   race, and wind back to 6:00. The surface from above of "Your tower" fills its frame, as a square.
+4. **Should Replay always take Skip's place, as README.md says?** At 1,024 × 768 and 1,366 × 650, among
+   others, the buttons move when the score comes. A late click then lands on text, and does nothing.
+5. **Is it all right that a crash gives a second first race?** README.md names this gap. Killed right
+   after a race, the browser came back with no sketch and no score. Killed eight seconds later, or
+   closed at once in the usual way, it kept both.
