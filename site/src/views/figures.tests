@@ -1,4 +1,4 @@
-import test_tabs { css, open_tab }
+import test_tabs { css, open_blank_tab, open_tab }
 import ../steps { draw, open_barrel, race_to_the_end, switch_unit }
 
 test "the numbers are offered only after the race, and give every twenty minutes" with test_tabs {
@@ -42,5 +42,29 @@ test "on a small phone, the gallons and their headings fit their columns" with t
   expect tab.bounding_box(css("table")).width < tab.bounding_box(css("dialog")).width
   for text in ["Gallons drawn", "Gallons left", "109,552", "149,390"] {
     expect not tab.overflows_horizontally(css("th, td", text: text))
+  }
+}
+
+test "on a touch screen, no amount is cut off and no level wraps" with test_tabs {
+  (address, is_in_gallons, row, expected) = each(
+    ("/?round=5&tower=1", false, 5, "7:40 140,400 140,400 6.00 m 7.00 m"),
+    ("/?wall=4,4,4,4,4,4,4&rush=9:40-10:00x5", true, 0, "6:00 0 159,349 12.00 m 12.00 m"),
+  )
+
+  tab = open_blank_tab()
+  tab.add_touch_screen()
+  tab.visit(address)
+  if is_in_gallons { switch_unit(tab) }
+  draw(tab, [(8.0, 6.0)])
+  race_to_the_end(tab)
+  tab.click("Numbers")
+  for width in [390, 320] {
+    tab.resize(width, 800)
+    expect tab.texts(css("tbody tr"))[row] == expected
+    expect not tab.overflows_horizontally(css("dialog, .data-table, th, td"))
+
+    // The row for 8:00 has shorter levels than the first, which has "12.00 m".
+    rows = tab.bounding_boxes(css("tbody tr"))
+    expect rows[0].height < rows[6].height + 1.0
   }
 }
