@@ -84,6 +84,34 @@ def start():
     return browser
 
 
+def wait_for(condition):
+    deadline = time.monotonic() + 20
+    while not browser.evaluate(f"Boolean({condition})"):
+        assert time.monotonic() < deadline, f"{condition} never came true"
+        time.sleep(0.02)
+
+
+def click(label):
+    button = f"[...document.querySelectorAll('button')].find(it => it.innerText == '{label}')"
+    wait_for(button)
+    browser.evaluate(f"{button}.click()")
+
+
+def switch_unit():
+    browser.evaluate("document.querySelector('[role=switch]').click()")
+
+
+def race():
+    click("Race!")
+    click("Skip")
+
+
+def visit(address):
+    browser.evaluate("window.isLeft = true")
+    browser.call("Page.navigate", url=site + address)
+    wait_for("!window.isLeft && document.querySelector('.chart')")
+
+
 class Chart:
     """The chart of a page that has just been opened, with nothing saved.
 
@@ -116,6 +144,10 @@ class Chart:
 
     def release(self, corner):
         self.mouse("Released", corner, browser.call, is_held=False)
+
+    def tap(self, corner):
+        self.press(corner)
+        self.release(corner)
 
     def hover(self, corners):
         for corner in corners:

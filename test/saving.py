@@ -1,10 +1,9 @@
 #!/usr/bin/env python3
 """Tries saving against Chromium's real storage and its real Back, which a page test only imitates."""
-import time
 import unittest
 
 import harness
-from harness import Chart
+from harness import Chart, click, race, switch_unit, visit, wait_for
 
 
 def setUpModule():
@@ -12,48 +11,15 @@ def setUpModule():
     browser = harness.start()
 
 
-def wait_for(condition):
-    deadline = time.monotonic() + 20
-    while not browser.evaluate(f"Boolean({condition})"):
-        assert time.monotonic() < deadline, f"{condition} never came true"
-        time.sleep(0.02)
-
-
-def click(label):
-    button = f"[...document.querySelectorAll('button')].find(it => it.innerText == '{label}')"
-    wait_for(button)
-    browser.evaluate(f"{button}.click()")
-
-
-def tap(chart, corner):
-    chart.press(corner)
-    chart.release(corner)
-
-
-def switch_unit():
-    browser.evaluate("document.querySelector('[role=switch]').click()")
-
-
 IN_ALL = "document.querySelector('.amount:last-child')?.textContent"
-
-
-def race():
-    click("Race!")
-    click("Skip")
-
-
-def visit(address):
-    browser.evaluate("window.isLeft = true")
-    browser.call("Page.navigate", url=harness.site + address)
-    wait_for("!window.isLeft && document.querySelector('.chart')")
 
 
 class SavingTests(unittest.TestCase):
     def test_a_frozen_page_that_back_brings_out_shows_the_latest_work(self):
         chart = Chart()
         visit("/?round=5")
-        tap(chart, (7, 10))
-        tap(chart, (8, 4))
+        chart.tap((7, 10))
+        chart.tap((8, 4))
         race()
         browser.evaluate("history.back()")
         wait_for("window.isLeft && document.querySelector('.points')?.innerText == '100'")
@@ -100,8 +66,8 @@ class SavingTests(unittest.TestCase):
         browser.evaluate("""
             for (let size = 1 << 22, count = 0; size > 0; )
                 try { localStorage[count++] = 'x'.repeat(size) } catch { size >>= 1 }""")
-        tap(chart, (7, 10))
-        tap(chart, (8, 4))
+        chart.tap((7, 10))
+        chart.tap((8, 4))
         race()
         wait_for("document.querySelector('.points')?.innerText == '100'")
         wait_for("document.querySelector('.save-notice')")
