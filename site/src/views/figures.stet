@@ -25,7 +25,7 @@ fn reading_at(time: Second) -> Reading {
 }
 
 fn column(field: Str, label: Str) -> data_table.Column {
-  data_table.column(field, label, sortable: false, width: 58, numeric: true)
+  data_table.column(field, label, sortable: false, numeric: true)
 }
 
 pub view Figures(on.close) {
