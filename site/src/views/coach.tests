@@ -147,3 +147,36 @@ test "the lesson gives the tower's own rush" {
     "The rush was draining it {times} as fast. Redraw that part, and watch your tower change."
   )
 }
+
+fn tap_and_race(address: Str, taps: [(F64, F64)]) -> BrowserTab {
+  tab = open_tab(address)
+  for corner in taps { draw(tab, [corner]) }
+  race_to_the_end(tab)
+  tab
+}
+
+test "a neck that's missed during the rush is named beside it" {
+  tab = tap_and_race("/?wall=3,3,3,1,3,3,3&rush=7:00-9:00x2", [(7.0, 10.0), (9.0, 2.0)])
+  expect tab.texts(css(".points")) == ["69"]
+  expect remark(tab).contains(
+    "from 7:40 to 8:00. The rush was draining it twice as fast. The tank is narrower there than"
+  )
+}
+
+test "the tank is called wider only if it holds more at the heights that its level passed" {
+  // From 7.15 m down to 6.34 m it holds 23,000 L, and these two towers hold 62,000 and 9,000.
+  (taps, points, fall, reason) = each(
+    (
+      [(7.0, 7.0), (8.0 + 1.0 / 3.0, 6.0)],
+      "21",
+      "1.67",
+      "The two levels were at different heights, and the real surface was the wider.",
+    ),
+    ([(7.0, 6.0), (8.0, 2.0)], "33", "2.00", "The tank is wider there than you drew it."),
+  )
+
+  tab = tap_and_race("/?round=1&tower=9", taps)
+  expect tab.texts(css(".points")) == [points]
+  expect remark(tab)
+    .starts_with("The level fell 0.81 m, and yours fell {fall} m, from 6:40 to 7:00. {reason}")
+}
