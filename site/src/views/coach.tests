@@ -1,4 +1,9 @@
+import random { Rng }
 import test_tabs { BrowserTab, css, open_tab, wait }
+import ../rules/made
+import ../rules/rounds { Round }
+import ../rules/samples { designed, random_design }
+import ../rules/sketch { Sketch }
 import ../steps { draw, number_in, open_barrel, race_to_the_end, x_at }
 
 with test_tabs
@@ -170,7 +175,7 @@ test "the tank is called wider only if it holds more at the heights that its lev
       [(7.0, 7.0), (8.0 + 1.0 / 3.0, 6.0)],
       "21",
       "1.67",
-      "The two levels were at different heights, and the real surface was the wider.",
+      "The levels were at different heights, and the real surface was the wider.",
     ),
     ([(7.0, 6.0), (8.0, 2.0)], "33", "2.00", "The tank is wider there than you drew it."),
   )
@@ -179,4 +184,97 @@ test "the tank is called wider only if it holds more at the heights that its lev
   expect tab.texts(css(".points")) == [points]
   expect remark(tab)
     .starts_with("The level fell 0.81 m, and yours fell {fall} m, from 6:40 to 7:00. {reason}")
+}
+
+// A tower of any kind, and whether its water has one area at every height, going by its outline.
+fn random_tower(edit rng: Rng) -> (Tower, Bool) {
+  if rng.chance(0.6) {
+    round = if rng.chance(0.3) { Round.drums } else { Round.all[rng.below(8)] }
+    return (round.tower(rng.between(1, 999)), round == :rush)
+  }
+
+  var plan = random_design(edit rng)
+  if rng.chance(0.4) {
+    wall = List.filled(7, rng.between(10, 40))
+    plan = designed(wall, shaft: (rng.below(3), rng.below(3)), rush: plan.rush)
+  }
+
+  (made.tower_of(plan), plan.is_upright() and plan.shaft.floor == plan.shaft.brim)
+}
+
+fn random_taps(edit rng: Rng) -> Curve {
+  var drawing = Sketch(), step = 0, level = 12_000
+  for _ in 0..rng.between(1, 4) {
+    (step, level) = (step + rng.between(1, 20), level * rng.between(20, 95) / 100)
+    if step < 48 { drawing.place(step, level) }
+  }
+
+  drawing.curve()
+}
+
+fn liters_between(shown: Tower, low: Int, high: Int) -> F64 {
+  shown.tank.bands().sum(band => {
+    band.area() * F64(max(min(band.top.level, high) - max(band.bottom.level, low), 0))
+  })
+}
+
+// README.md's rule, in the coach's words.
+fn right_reasons(span: Span, real: Tower, built: Tower, has_one_area: Bool) -> List<Text> {
+  (start, end) = (time_of(span.from), time_of(span.until))
+  (high, low) = (real.level_at(start), real.level_at(end))
+  real_fall = high - low
+  your_fall = built.level_at(start) - built.level_at(end)
+  excess = liters_between(real, low, high) - liters_between(built, low, high)
+  (subject, less, more) = if real.shaft.exists() {
+    ("ring of water", "thinner", "broader")
+  } else {
+    ("tank", "narrower", "wider")
+  }
+
+  var reasons = List<Text>()
+  if real_fall > your_fall and real.demand.rush is some(rush) and rush.from <= start < rush.until {
+    reasons.push("The rush was draining it {times_text(real.demand.factor())} as fast.")
+    if has_one_area { return reasons }
+  }
+
+  // The same water left both, so the one that fell less had the wider surface.
+  wider = if real_fall < your_fall { "the real" } else { "your" }
+  if real_fall > your_fall and excess < -0.000001 {
+    reasons.push("The {subject} is {less} there than you drew it.")
+  } else if real_fall < your_fall and excess > 0.000001 {
+    reasons.push("The {subject} is {more} there than you drew it.")
+  } else {
+    reasons.push("The levels were at different heights, and {wider} surface was the wider.")
+  }
+
+  reasons
+}
+
+test "on towers and sketches of every kind, the coach's reasons agree with the two towers" {
+  set_time_limit(120s)
+  var rng = random.new(1), details = Set<Text>(), wrong = List<Text>()
+  for _ in 0..3000 {
+    (real, has_one_area) = random_tower(edit rng)
+    sketched = random_taps(edit rng)
+    built = sketched.tower_like(real) else continue
+    span = score.worst_span(sketched, curve.traced_by(real)) else continue
+    reasons = right_reasons(span, real, built, has_one_area).join(" ")
+    detail = lesson(span, real).detail
+    details.add(reasons)
+    if detail != "{reasons} Redraw that part, and watch your tower change." {
+      wrong.push("{detail} in place of {reasons}")
+    }
+  }
+
+  expect (wrong.size, wrong.first()) == (0, none)
+
+  // Each reason has come up, and each that can follow the rush has done so.
+  for words in [
+    "narrower", "thinner", "is wider", "broader", "your surface", "real surface", "fast. The tank",
+    "fast. The ring", "fast. The levels",
+  ] {
+    expect details.any(it => it.contains(words))
+  }
+
+  expect details.any(it => it.ends_with("as fast."))
 }
