@@ -92,6 +92,35 @@ fn Tank.highest_band(self, accepts: fn(Mark) -> Bool) -> Band {
 
 fn Tank.band(self, index: Int) -> Band { Band { top: @marks[index], bottom: @marks[index + 1] } }
 
+// Marks are in whole liters, so even a barrel's are each up to a liter out.
+pub fn Tank.has_one_area(self) -> Bool {
+  @marks.all(mark => (mark.liters * height - @capacity() * mark.level).abs() < height)
+}
+
+// This is exact, so of two tanks that are alike between these levels, neither holds less.
+pub fn Tank.holds_less(self, other: Tank, low: Level, high: Level) -> Bool {
+  (here, there) = (@liters_between(low, high), other.liters_between(low, high))
+  here.numerator * there.denominator < there.numerator * here.denominator
+}
+
+data Fraction { numerator: i128, denominator: i128 }
+
+fn Tank.liters_between(self, low: Level, high: Level) -> Fraction {
+  (lower, upper) = (@liters_below(low), @liters_below(high))
+  Fraction {
+    numerator: upper.numerator * lower.denominator - lower.numerator * upper.denominator,
+    denominator: upper.denominator * lower.denominator,
+  }
+}
+
+fn Tank.liters_below(self, level: Level) -> Fraction {
+  band = @band_at(level)
+  Fraction {
+    numerator: band.bottom.liters * band.thickness() + (level - band.bottom.level) * band.liters(),
+    denominator: band.thickness(),
+  }
+}
+
 // Less water never stands higher.
 pub proof fn level_follows_water(tank: Tank, less: Int, more: Int) {
   require 0 <= less <= more <= tank.capacity()

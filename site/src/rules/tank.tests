@@ -29,3 +29,23 @@ test "the level is that of pouring the water in a millimeter at a time" (amount:
 
   expect mushroom().level_of(liters) == level
 }
+
+test "tanks are compared between two levels, and those that are alike there hold the same" {
+  // This is the mushroom up to 7.003 m, and holds a liter more from there to 8 m.
+  other = Tank([
+    Mark { level: 12_000, liters: 160_000 },
+    Mark { level: 8000, liters: 40_001 },
+    Mark { level: 7003, liters: 35_015 },
+    Mark { level: 0, liters: 0 },
+  ])
+
+  (low, high, is_less, is_more) = each(
+    (1, 7003, false, false),
+    (1, 7004, true, false),
+    (7999, 9000, false, true),
+    (0, 12_000, false, false),
+  )
+
+  expect mushroom().holds_less(other, low, high) == is_less
+  expect other.holds_less(mushroom(), low, high) == is_more
+}

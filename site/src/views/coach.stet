@@ -1,5 +1,6 @@
 // A sentence or two about the sketch, which says what to do next.
 import ../rules/curve { Curve, Stretch, time_of }
+import ../rules/reasons { Difference }
 import ../rules/score { Span }
 import ../rules/tower { Tower }
 import ../state/game
@@ -7,12 +8,20 @@ import ../state/pad
 import ../state/race
 import ./words { hours_text, meters_text, times_text }
 
+// About how many letters fit in two lines on a small phone.
+const two_lines = 100
+
 data Remark { headline: Text, detail: Text, is_warning: Bool = false }
 
 pub view Coach() {
   live remark = current_remark()
 
-  <p class="coach" class.warns={@remark.is_warning} role="status">
+  <p
+    class="coach"
+    class.warns={@remark.is_warning}
+    class.long={@remark.detail.size > two_lines}
+    role="status"
+  >
     <b>{@remark.headline}</b>" "<span>{@remark.detail}</span>
   </p>
 }
@@ -32,8 +41,8 @@ fn current_remark() -> Remark {
     }
   }
 
-  if not pad.sketched.falls_throughout() { return objection(pad.sketched) }
-  if race.phase == :reviewing { return lesson(race.lesson, game.real) }
+  built = pad.built else return objection(pad.sketched)
+  if race.phase == :reviewing { return lesson(race.lesson, game.real, built) }
   Remark {
     headline: "Some tower drains just like that.",
     detail: "Is it this one? Draw over any part to change it, and race when you're ready.",
@@ -64,30 +73,32 @@ fn why_impossible(sketched: Curve, stretch: Stretch) -> Str {
   }
 }
 
-fn lesson(worst: Span?, real: Tower) -> Remark {
+fn lesson(worst: Span?, real: Tower, built: Tower) -> Remark {
   span = worst else return Remark {
     headline: "You read that tower like a book.",
     detail: "Your curve has the right steepness all morning.",
   }
 
   falls = "fell {meters_text(span.real_fall)}, and yours fell {meters_text(span.sketched_fall)}"
-  is_rushing = real.demand.rate_at(time_of(span.from)) > real.demand.usual
-  was_faster = span.real_fall > span.sketched_fall
-  cause: Text = if was_faster and is_rushing {
-    "The rush was draining it {times_text(real.demand.factor())} as fast."
-  } else {
-    why_different(was_faster, real.shaft.exists())
+  why = reasons.reasons_for(span, real, built)
+  var detail = ""
+  if why.is_rush {
+    detail.add("The rush was draining it {times_text(real.demand.factor())} as fast. ")
   }
+
+  if why.difference is some(it) { detail.add("{difference_text(it, real.shaft.exists())} ") }
 
   Remark {
     headline: "The level {falls}, {hours_text(span.from, span.until)}.",
-    detail: "{cause} Redraw that part, and watch your tower change.",
+    detail: "{detail}Redraw that part, and watch your tower change.",
   }
 }
 
-table why_different(was_faster: Bool, is_hollow: Bool) -> Str {
-  true  | true  => "The ring of water is thinner there than you drew it."
-  true  | false => "The tank is narrower there than you drew it."
-  false | true  => "The ring of water is broader there than you drew it."
-  false | false => "The tank is wider there than you drew it."
+table difference_text(difference: Difference, is_hollow: Bool) -> Str {
+  :narrower           | true  => "The ring of water is thinner there than you drew it."
+  :narrower           | false => "The tank is narrower there than you drew it."
+  :wider              | true  => "The ring of water is broader there than you drew it."
+  :wider              | false => "The tank is wider there than you drew it."
+  :your_surface_wider | _     => "The levels were at different heights, and your surface was the wider."
+  :real_surface_wider | _     => "The levels were at different heights, and the real surface was the wider."
 }

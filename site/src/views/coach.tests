@@ -231,23 +231,23 @@ fn right_reasons(span: Span, real: Tower, built: Tower, has_one_area: Bool) -> L
     ("tank", "narrower", "wider")
   }
 
-  var reasons = List<Text>()
+  var given = List<Text>()
   if real_fall > your_fall and real.demand.rush is some(rush) and rush.from <= start < rush.until {
-    reasons.push("The rush was draining it {times_text(real.demand.factor())} as fast.")
-    if has_one_area { return reasons }
+    given.push("The rush was draining it {times_text(real.demand.factor())} as fast.")
+    if has_one_area { return given }
   }
 
   // The same water left both, so the one that fell less had the wider surface.
   wider = if real_fall < your_fall { "the real" } else { "your" }
   if real_fall > your_fall and excess < -0.000001 {
-    reasons.push("The {subject} is {less} there than you drew it.")
+    given.push("The {subject} is {less} there than you drew it.")
   } else if real_fall < your_fall and excess > 0.000001 {
-    reasons.push("The {subject} is {more} there than you drew it.")
+    given.push("The {subject} is {more} there than you drew it.")
   } else {
-    reasons.push("The levels were at different heights, and {wider} surface was the wider.")
+    given.push("The levels were at different heights, and {wider} surface was the wider.")
   }
 
-  reasons
+  given
 }
 
 test "on towers and sketches of every kind, the coach's reasons agree with the two towers" {
@@ -258,11 +258,11 @@ test "on towers and sketches of every kind, the coach's reasons agree with the t
     sketched = random_taps(edit rng)
     built = sketched.tower_like(real) else continue
     span = score.worst_span(sketched, curve.traced_by(real)) else continue
-    reasons = right_reasons(span, real, built, has_one_area).join(" ")
-    detail = lesson(span, real).detail
-    details.add(reasons)
-    if detail != "{reasons} Redraw that part, and watch your tower change." {
-      wrong.push("{detail} in place of {reasons}")
+    expected = right_reasons(span, real, built, has_one_area).join(" ")
+    detail = lesson(span, real, built).detail
+    details.add(expected)
+    if detail != "{expected} Redraw that part, and watch your tower change." {
+      wrong.push("{detail} in place of {expected}")
     }
   }
 

@@ -62,17 +62,38 @@ test "it all stays in view on a phone without another scroll, whatever the page 
   expect tab.bounding_box(css(".chart")) == chart
 }
 
-test "the coach's longest lesson fits a small phone, in either unit" {
+test "the coach's longest lessons fit a small phone, in either unit" {
+  set_time_limit(120s)
+
+  // The first is the longest that's in the usual size of text, and the last is the longest of all.
+  (address, corners, words) = each(
+    (
+      "/?round=7&tower=2",
+      [(7.0, 7.0), (8.0, 6.0), (9.0 + 2.0 / 3.0, 5.0)].list(),
+      "The ring of water is broader",
+    ),
+    (
+      "/?wall=3,3,3,1,3,3,3&rush=7:00-9:00x2",
+      [(7.0, 10.0), (9.0, 2.0)].list(),
+      "twice as fast. The tank is narrower",
+    ),
+    (
+      "/?round=8&tower=2",
+      [(7.0, 6.0), (8.0, 2.0)].list(),
+      "three times as fast. The levels were at different heights",
+    ),
+  )
+
   tab = open_blank_tab()
   tab.add_touch_screen()
   tab.set_storage_full(true)
-  tab.visit("/?round=7&tower=2")
+  tab.visit(address)
   tab.resize(360, 740)
   if each(false, true) { switch_unit(tab) }
   scroll_to_the_game(tab)
-  draw(tab, [(7.0, 7.0), (8.0, 6.0), (9.0 + 2.0 / 3.0, 5.0)])
+  draw(tab, corners)
   race_to_the_end(tab)
-  expect tab.has_text(css(".coach"), "The ring of water is broader")
+  expect tab.has_text(css(".coach"), words)
   expect_all_in_view(tab, 360, 740)
 }
 
