@@ -1,7 +1,7 @@
 import test_tabs { css, open_tab, wait }
 import ../steps {
-  aim, draw, hourly_levels, open_barrel, race_to_the_end, round_tab, scores, stars, start_over,
-  tap_the_true_curve,
+  aim, draw, hourly_levels, liters, open_barrel, race_to_the_end, round_tab, scores, stars,
+  start_over, tap_the_true_curve,
 }
 
 with test_tabs
@@ -110,4 +110,17 @@ test "Back and Forward go through each new tower, and leaving a race that way ac
   expect tab.address() == "/?round=5&tower=1" and scores(tab) == ["100"]
   tab.forward()
   expect tab.address() == second and scores(tab).size == 1 and tab.texts(css(".clock")) == ["10:00"]
+}
+
+test "another number of the barrel has its sketch and its first race, and keeps its address" {
+  tab = open_barrel()
+  draw(tab, [(8.0, 6.0)])
+  race_to_the_end(tab)
+  tab.visit("/?round=5&tower=59")
+  expect scores(tab) == ["39"] and hourly_levels(tab) == [9.0, 6.0, 3.0]
+  expect tab.address() == "/?round=5&tower=59"
+  tap_the_true_curve(tab)
+  expect scores(tab) == ["39", "Practice: 100"] and stars(tab, 5) == 0
+  tab.visit("/?round=5&tower=2")
+  expect tab.count(css(".sketched, .traced")) == 0 and liters(tab) == "380,800 L"
 }

@@ -23,6 +23,27 @@ test "the keys and the text that a tower's work is saved under stay as they are"
   expect scores(tab)[0] == "39"
 }
 
+// Saves what the page would for these taps, which are each an hour and a level in meters.
+fn store_work(tab: BrowserTab, number: Int, taps: [(Int, Int)], is_raced: Bool) {
+  var drawing = Sketch()
+  for (hour, meters) in taps { drawing.place((hour - 6) * 12, meters * 1000) }
+  tab.store(:local, "sketch/rush/{number}", json.encode(drawing))
+  if is_raced {
+    tab.store(:local, "race/rush/{number}", json.encode(drawing.curve()))
+  }
+}
+
+test "of two races that were saved for one tower, the lower number's counts, and stars stay" {
+  tab = open_blank_tab()
+  store_work(tab, 136, [(8, 6)], true)
+  store_work(tab, 609, [(7, 10), (8, 4)], true)
+  tab.store(:local, "progress", `{"best":{"rush":100}}`)
+  for number in [1, 136, 609] {
+    tab.visit("/?round=5&tower={number}")
+    expect scores(tab) == ["39"] and hourly_levels(tab) == [9.0, 6.0, 3.0] and stars(tab, 5) == 3
+  }
+}
+
 test "saved work that can't be read leaves a tower that can be played" {
   damaged = each("?", `{"levels":[]}`, `{"levels":[12000,0]}`)
   tab = open_blank_tab()
