@@ -4,10 +4,12 @@ import test_tabs { BrowserTab, css, open_tab }
 import ./rules/curve { Curve }
 import ./rules/made
 import ./rules/rounds { Round }
-import ./rules/samples { designed }
+import ./rules/samples { designed, numbers_like }
 import ./rules/score
 import ./rules/sketch { Sketch }
-import ./steps { draw, handle, hourly_levels, round_tab, scores, stars, start_over, switch_unit }
+import ./steps {
+  draw, handle, hourly_levels, round_tab, scores, stars, start_over, switch_unit, tower_in_address,
+}
 
 // Each design is a barrel but for its waist, so that radius in meters stands for it.
 type Place = dealt(Round, Int) | made(Int) | workshop
@@ -50,7 +52,8 @@ type Move =
 
 const round_moves: List<Move> = [
   :tap(4), :tap(5), :tap(6), :clear, :race, :race, :race, :reload, :follow(:dealt(:rush, 1)),
-  :follow(:dealt(:rush, 2)), :switch_to(:rush), :switch_to(:oddball), :new_tower, :back, :back,
+  :follow(:dealt(:rush, 2)), :follow(:dealt(:rush, 59)), :follow(:dealt(:rush, 136)),
+  :switch_to(:rush), :switch_to(:oddball), :new_tower, :back, :back,
 ]
 
 const workshop_moves: List<Move> = [
@@ -71,8 +74,9 @@ fn round_of(place: Place) -> Round? {
   if place is :dealt(round, _) { round } else { none }
 }
 
-fn tower_in_address(tab: BrowserTab) -> Int {
-  tab.address().cut_last('=').1?.to_int() else panic("the address names a tower")
+// Of the numbers that give one tower, the lowest stands for it.
+fn tower_at(place: Place) -> Place {
+  if place is :dealt(round, number) { :dealt(round, numbers_like(round, number)[0]) } else { place }
 }
 
 fn curve_of(meters: Int) -> Curve {
@@ -101,8 +105,8 @@ fn Browser.open(edit self, place: Place, left: [Place] = [], drafts: [Int] = [])
   is_stale = drafts.is_empty() or (place == :workshop and drafts.last() != @draft)
   Screen {
     place,
-    sketch: @sketches.get(place) else none,
-    entry: @first_races.get(place),
+    sketch: @sketches.get(tower_at(place)) else none,
+    entry: @first_races.get(tower_at(place)),
     left,
     drafts: if is_stale { [@draft].list() } else { drafts.list() },
     is_in_gallons: @is_in_gallons,
@@ -124,7 +128,7 @@ fn Browser.stars_in(self, round: Round) -> Int {
 fn Browser.sketch(edit self, edit screen: Screen, meters: Int?) {
   if screen.is_racing or screen.sketch == meters { return }
   screen.sketch = meters
-  @sketches[screen.place] = meters
+  @sketches[tower_at(screen.place)] = meters
 }
 
 fn Browser.shape(edit self, edit screen: Screen, waist: Int) {
@@ -165,7 +169,7 @@ fn Browser.play(edit self, edit screen: Screen, tab: BrowserTab, move: Move) {
     }
     :race => if screen.sketch is some(meters) {
       tab.click(css(".race"))
-      screen.entry = @first_races.get_or_insert(screen.place, meters)
+      screen.entry = @first_races.get_or_insert(tower_at(screen.place), meters)
       screen.is_racing = not screen.is_racing
     }
     :reload => {
@@ -183,7 +187,7 @@ fn Browser.play(edit self, edit screen: Screen, tab: BrowserTab, move: Move) {
     :new_tower => if screen.place is :dealt(round, _) {
       tab.click("New tower")
       place = Place.dealt(round, tower_in_address(tab))
-      expect place != screen.place and not @first_races.has(place)
+      expect tower_at(place) != tower_at(screen.place) and not @first_races.has(tower_at(place))
       @go(edit screen, place, true)
     }
     :back => if screen.left.pop() is some(place) {

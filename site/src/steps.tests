@@ -75,6 +75,10 @@ pub fn start_over(tab: BrowserTab) {
   tab.click("Forget it all")
 }
 
+pub fn tower_in_address(tab: BrowserTab) -> Int {
+  tab.address().cut_last('=').1?.to_int() else panic("the address names a tower")
+}
+
 // The liters that the tower being played begins with.
 pub fn liters(tab: BrowserTab) -> Text? { tab.texts(css(".amount b")).last() }
 

@@ -4,6 +4,7 @@ import ./curve { Curve }
 import ./design { Bore, Design, Radius, Surge }
 import ./morning { Demand, Rush }
 import ./pen { Point }
+import ./rounds { Round }
 import ./sketch { Sketch }
 import ./tank { Mark, Tank }
 import ./tower { Shaft, Tower }
@@ -59,6 +60,12 @@ pub fn random_design(edit rng: Rng) -> Design {
 
 fn often_extreme(edit rng: Rng, low: Int, high: Int) -> Int {
   [low, high, rng.between(low, high), rng.between(low, high)][rng.below(4)]
+}
+
+// Each number that gives the same tower as this one, found by building them all.
+pub fn numbers_like(round: Round, number: Int) -> List<Int> {
+  real = round.tower(number)
+  List.filled_by(999, i => i + 1).filter(other => round.tower(other) == real)
 }
 
 // A perfect tracing on a phone's chart, whose pixels are 60 mm tall.

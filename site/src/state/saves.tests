@@ -1,8 +1,10 @@
 import json
+import random
 import test_tabs { BrowserTab, css, open_blank_tab, open_tab }
+import ../rules/samples { numbers_like }
 import ../steps {
   draw, hourly_levels, open_barrel, race_to_the_end, round_tab, scores, stars, start_over,
-  tap_the_true_curve,
+  tap_the_true_curve, tower_in_address,
 }
 
 with test_tabs
@@ -44,6 +46,38 @@ test "of two races that were saved for one tower, the lower number's counts, and
   }
 }
 
+test "whatever was saved under a tower's numbers, each shows the same work, and keeps a change" {
+  set_time_limit(120s)
+  var rng = random.new(each(1..=12))
+  numbers = numbers_like(:rush, rng.between(1, 999))
+  tab = open_blank_tab()
+
+  // Each number's point at 8:00 is at a height of its own. A sketch may have been cleared since.
+  var first_sketched: Int? = none, first_raced: Int? = none
+  for i, number in numbers {
+    if rng.chance(0.3) { continue }
+    (is_cleared, is_raced) = (rng.chance(0.3), rng.chance(0.2))
+    store_work(tab, number, [(8, i + 1)], is_raced)
+    if is_cleared { store_work(tab, number, [], false) }
+    if not is_cleared and first_sketched is none { first_sketched = i + 1 }
+    if is_raced and first_raced is none {
+      first_raced = if is_cleared { 0 } else { i + 1 }
+    }
+  }
+
+  var meters = first_raced else first_sketched else 0
+  tab.visit("/?round=5&tower={numbers[0]}")
+  points = scores(tab).first()
+  expect (points is none) == (first_raced is none)
+  for next in [0, 11, 0, 0] {
+    tab.visit("/?round=5&tower={numbers[rng.below(numbers.size)]}")
+    drawn = if tab.count(css(".sketched")) == 0 { 0.0 } else { hourly_levels(tab)[1] }
+    expect drawn == F64(meters) and scores(tab).first() == points
+    if next > 0 { draw(tab, [(8.0, F64(next))]) } else if meters > 0 { tab.click("Clear") }
+    meters = next
+  }
+}
+
 test "saved work that can't be read leaves a tower that can be played" {
   damaged = each("?", `{"levels":[]}`, `{"levels":[12000,0]}`)
   tab = open_blank_tab()
@@ -62,23 +96,27 @@ test "New tower picks one that hasn't been raced while any remain, and then any 
   draw(tab, [(8.0, 6.0)])
   race_to_the_end(tab)
   raced = tab.stored(:local, "race/rush/1")
+  unraced = [numbers_like(:rush, 500), numbers_like(:rush, 999)]
+
+  // Two towers are left, and the barrel's other numbers have no race of their own.
+  left_out = unraced[0] + unraced[1] + numbers_like(:rush, 1)
   for number in 2..=998 {
-    if number != 500 {
+    if not left_out.has(number) {
       tab.store(:local, "race/rush/{number}", raced, is_heard: false)
     }
   }
 
-  var picked = List<Text>()
+  var picked = List<Int>()
   for _ in 0..2 {
     tab.click("New tower")
-    picked.push(tab.address())
+    picked.push(tower_in_address(tab))
     draw(tab, [(8.0, 6.0)])
     race_to_the_end(tab)
   }
 
-  expect picked.sorted() == ["/?round=5&tower=500", "/?round=5&tower=999"]
+  expect unraced.all(numbers => picked.count(it => numbers.has(it)) == 1)
   tab.click("New tower")
-  expect tab.address() != picked[1] and scores(tab).size == 1
+  expect not numbers_like(:rush, picked[1]).has(tower_in_address(tab)) and scores(tab).size == 1
 }
 
 test "with the storage full, old stars stay, play goes on, and the page says that it couldn't save" {
