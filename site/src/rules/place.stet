@@ -16,12 +16,20 @@ pub fn Puzzle.tower(self) -> Tower {
   }
 }
 
-// What its work is saved under. Curves make no difference to an upright wall, so that's one tower.
+// What work is saved under. Curves make no difference to an upright wall, so that's one tower.
 pub fn Puzzle.key(self) -> Text {
   match self {
     :dealt(round, number) => "{round.name}/{number}"
     :made(plan) => "made/{link.query_of(if plan.is_upright() { plan.curved(false) } else { plan })}"
   }
+}
+
+// Each way of reaching this same tower, from the lowest number up.
+pub fn Puzzle.twins(self) -> List<Puzzle> {
+  :dealt(round, number) = self else return [self]
+  rounds.tower_numbers()
+    .filter(other => round.lowest_like(other) == round.lowest_like(number))
+    .map(other => Puzzle.dealt(round, other))
 }
 
 pub type Place = playing(Puzzle) | workshop | bad_link(Refusal)

@@ -18,6 +18,7 @@ test "two numbers' work is saved together exactly when they give the same tower"
   set_time_limit(120s)
   round = each(Round.all)
   puzzles = rounds.tower_numbers().map(number => Puzzle.dealt(round, number))
-  (towers, keys) = (puzzles.map(it => it.tower()), puzzles.map(it => it.key()))
+  (towers, keys) =
+    (puzzles.map(it => it.tower()), puzzles.map(it => it.twins().map(twin => twin.key())))
   for i in 0..puzzles.size { expect towers.find(towers[i]) == keys.find(keys[i]) }
 }

@@ -30,8 +30,7 @@ fn place_for(round: Round) -> Place {
 }
 
 fn pick_tower(round: Round, leaving: TowerNumber?) -> TowerNumber {
-  raced = rounds.tower_numbers().filter(it => saves.first_race(:dealt(round, it)) is not none)
-  choices = rounds.new_towers(raced, leaving)
+  choices = round.new_towers(saves.raced_numbers(round), leaving)
   choices[Random.below(choices.size)]
 }
 

@@ -33,12 +33,26 @@ fn sketch_key(puzzle: Puzzle) -> Text { "sketch/{puzzle.key()}" }
 fn race_key(puzzle: Puzzle) -> Text { "race/{puzzle.key()}" }
 fn tower_key(round: Round) -> Text { "tower/{round.name}" }
 
-pub fn sketch_of(puzzle: Puzzle) -> Sketch? {
-  json.try_decode<Sketch>(try text_at(sketch_key(puzzle)))
+fn sketch_under(twin: Puzzle) -> Sketch? { json.try_decode<Sketch>(try text_at(sketch_key(twin))) }
+
+fn race_under(twin: Puzzle) -> Curve? { json.try_decode<Curve>(try text_at(race_key(twin))) }
+
+fn is_sketched(twin: Puzzle) -> Bool { sketch_under(twin) is some(it) and not it.is_blank() }
+
+// Work may have been saved under any of a tower's numbers. This is the one whose work is the
+// tower's.
+fn keeper_of(puzzle: Puzzle) -> Puzzle {
+  twins = puzzle.twins()
+  twins.first_where(it => race_under(it) is not none)
+    else twins.first_where(is_sketched)
+    else twins[0]
 }
 
-pub fn first_race(puzzle: Puzzle) -> Curve? {
-  json.try_decode<Curve>(try text_at(race_key(puzzle)))
+pub fn sketch_of(puzzle: Puzzle) -> Sketch? { sketch_under(keeper_of(puzzle)) }
+pub fn first_race(puzzle: Puzzle) -> Curve? { race_under(keeper_of(puzzle)) }
+
+pub fn raced_numbers(round: Round) -> List<TowerNumber> {
+  rounds.tower_numbers().filter(it => race_under(:dealt(round, it)) is not none)
 }
 
 pub fn last_tower(round: Round) -> TowerNumber? {
@@ -57,7 +71,13 @@ pub fn keep_unit(chosen: Unit) { save(unit_key, chosen.name) }
 
 pub fn keep_draft(plan: Design) { save(draft_key, link.query_of(plan)) }
 
-pub fn keep_sketch(puzzle: Puzzle, drawn: Sketch) { save(sketch_key(puzzle), json.encode(drawn)) }
+// Any other number's sketch is replaced too, or it would take this one's place after a Clear.
+pub fn keep_sketch(puzzle: Puzzle, drawn: Sketch) {
+  keeper = keeper_of(puzzle)
+  for twin in puzzle.twins() {
+    if twin == keeper or is_sketched(twin) { save(sketch_key(twin), json.encode(drawn)) }
+  }
+}
 
 pub fn keep_last_tower(round: Round, number: TowerNumber) { save(tower_key(round), "{number}") }
 
@@ -66,7 +86,7 @@ pub fn keep_if_first(puzzle: Puzzle, raced: Curve, real: Curve) {
 }
 
 fn keep_race(puzzle: Puzzle, raced: Curve, real: Curve) {
-  save(race_key(puzzle), json.encode(raced))
+  save(race_key(keeper_of(puzzle)), json.encode(raced))
   @slot.change(it => it.record(puzzle, raced, real))
 }
 
