@@ -1,0 +1,80 @@
+#!/usr/bin/env python3
+"""Looks at the stars' pixels with forced colors on, which a page test can't do."""
+import json
+import unittest
+
+import harness
+from harness import Chart, race, wait_for
+
+
+def setUpModule():
+    global browser
+    browser = harness.start()
+    browser.call("Emulation.setDeviceMetricsOverride", width=1280, height=900, deviceScaleFactor=3, mobile=False)
+
+
+# How each row of stars looks. Ink is what stands well out from the corner of a star's box, and a
+# solid star has some at its center.
+READ_STARS = """async picture => {
+    const bytes = Uint8Array.from(atob(picture), letter => letter.charCodeAt(0));
+    const bitmap = await createImageBitmap(new Blob([bytes]));
+    const canvas = new OffscreenCanvas(bitmap.width, bitmap.height).getContext('2d');
+    canvas.drawImage(bitmap, 0, 0);
+    const look = star => {
+        const box = star.getBoundingClientRect();
+        const edges = [box.x, box.y + box.height * 0.1, box.width, box.height * 0.8];
+        const {data, width, height} = canvas.getImageData(...edges.map(it => it * devicePixelRatio));
+        const brightness = at => 0.3 * data[4 * at] + 0.6 * data[4 * at + 1] + 0.1 * data[4 * at + 2];
+        const is_ink = at => Math.abs(brightness(at) - brightness(1)) > 100;
+        const ink = [...Array(width * height).keys()].filter(is_ink);
+        if (ink.length < width * height / 20) return '?';
+        const mean = of => Math.round(ink.reduce((sum, at) => sum + of(at), 0) / ink.length);
+        return is_ink(mean(at => Math.floor(at / width)) * width + mean(at => at % width)) ? '★' : '☆';
+    };
+    return [...document.querySelectorAll('.stars')].map(row => [...row.children].map(look).join(''));
+}"""
+
+
+def force_colors(theme):
+    features = {"forced-colors": "active", "prefers-color-scheme": theme}
+    browser.call("Emulation.setEmulatedMedia", features=[{"name": n, "value": v} for n, v in features.items()])
+
+
+def race_the_barrel(taps):
+    chart = Chart()
+    for corner in taps:
+        chart.tap(corner)
+    race()
+    wait_for("document.querySelector('.score')")
+
+
+def choose_tab(number):
+    tab = f"document.querySelector('[role=tab]:nth-child({number})')"
+    browser.evaluate(f"{tab}.click()")
+    wait_for(f"{tab}.ariaSelected == 'true'")
+
+
+def stars():
+    """Each tab's, and then the score's if there's one."""
+    browser.evaluate("document.getAnimations().forEach(it => it.cancel())")
+    picture = browser.call("Page.captureScreenshot")["data"]
+    return browser.evaluate(f"({READ_STARS})({json.dumps(picture)})")
+
+
+class ContrastTests(unittest.TestCase):
+    def test_39_points_show_no_solid_star(self):
+        force_colors("light")
+        race_the_barrel([(8, 6)])
+        self.assertEqual(stars(), ["☆☆☆"] * 9)
+
+    def test_100_points_show_solid_stars_for_their_own_round_alone(self):
+        force_colors("light")
+        race_the_barrel([(7, 10), (8, 4)])
+        tabs = ["☆☆☆"] * 4 + ["★★★"] + ["☆☆☆"] * 3
+        self.assertEqual(stars(), tabs + ["★★★"])
+        choose_tab(1)
+        self.assertEqual(stars(), tabs)
+
+
+if __name__ == "__main__":
+    unittest.main()
