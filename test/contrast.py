@@ -1,10 +1,11 @@
 #!/usr/bin/env python3
 """Looks at the stars' pixels with forced colors on, which a page test can't do."""
+import itertools
 import json
 import unittest
 
 import harness
-from harness import Chart, race, wait_for
+from harness import Chart, race, visit, wait_for
 
 
 def setUpModule():
@@ -74,6 +75,25 @@ class ContrastTests(unittest.TestCase):
         self.assertEqual(stars(), tabs + ["★★★"])
         choose_tab(1)
         self.assertEqual(stars(), tabs)
+
+    def test_just_the_earned_stars_are_solid_for_any_score_on_any_tab_in_either_theme(self):
+        rounds = "drums funnel waist oddball rush busy hollow finale".split()
+        races = [[(8, 6)], [(8, 4)], [(7, 10), (8, 5)], [(7, 10), (8, 4)]]
+        for theme, (count, taps) in itertools.product(["light", "dark"], enumerate(races)):
+            with self.subTest(theme=theme, count=count):
+                force_colors(theme)
+                race_the_barrel(taps)
+
+                # The barrel's round keeps its count, and the others get each count in turn.
+                counts = [(count + i) % 4 for i in range(8)]
+                best = {name: [0, 50, 65, 80][n] for name, n in zip(rounds, counts)}
+                browser.evaluate(f"localStorage.progress = JSON.stringify({json.dumps({'best': best})})")
+                visit("/?round=5&tower=1")
+                tabs = ["★" * n + "☆" * (3 - n) for n in counts]
+                self.assertEqual(stars(), tabs + [tabs[4]])
+                for other in [2, 9]:
+                    choose_tab(other)
+                    self.assertEqual(stars(), tabs)
 
 
 if __name__ == "__main__":
