@@ -6,6 +6,14 @@ small { display: block; line-height: 1.2; color: var(--muted-foreground) }
 .stars { color: light-dark(#cfd4dc, #4a5160); line-height: 1; white-space: nowrap }
 .score .stars { font-size: 1.4rem }
 .earned { color: #f0a500 }
+.hollow { display: none }
+
+/* In high contrast every star has the text's color, so its shape has to tell. */
+@media (forced-colors: active) {
+  .stars, .earned { color: inherit }
+  .pale { display: none }
+  .hollow { display: inline }
+}
 
 @media (max-width: 760px) {
   .score { grid-area: score; gap: 6px; min-height: 54px }

@@ -27,6 +27,12 @@ pub view ScoreCard(entry: Curve) {
 
 pub view StarRow(count: Stars) {
   <span class="stars" role="img" aria-label={count.with_noun("star", "stars")}>
-    for star in 1..=3 { <span class.earned={star <= count}>"★"</span> }
+    for star in 1..=3 {
+      if star <= count {
+        <span class="earned">"★"</span>
+      } else {
+        <span><span class="pale">"★"</span><span class="hollow">"☆"</span></span>
+      }
+    }
   </span>
 }
