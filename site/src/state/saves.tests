@@ -192,3 +192,31 @@ test "Start over works while the storage is full" {
   expect tab.count(css(".sketched, .traced, .earned")) == 0
   expect tab.stored_keys(:local) == ["tower/rush"]
 }
+
+test "with the storage full, Start over reaches another window, whose work doesn't come back" {
+  (first, second) = (open_barrel(), open_barrel())
+  for tab in [first, second] { tab.set_storage_full(true) }
+  tap_the_true_curve(second)
+  race_to_the_end(second)
+  start_over(first)
+  expect second.count(css(".sketched, .traced, .earned")) == 0
+  for tab in [first, second] { tab.set_storage_full(false) }
+  draw(second, [(9.0, 2.0)])
+  first.reload()
+  expect first.count(css(".dot")) == 1 and hourly_levels(first)[2] == 2.0
+  expect first.count(css(".traced, .earned")) == 0
+}
+
+test "a window that started over with the storage full hears a later Start over" {
+  (first, second) = (open_barrel(), open_barrel())
+  for tab in [first, second] { tab.set_storage_full(true) }
+  start_over(first)
+  for tab in [first, second] { tab.set_storage_full(false) }
+  draw(first, [(8.0, 6.0)])
+  race_to_the_end(first)
+  start_over(second)
+  expect first.count(css(".sketched, .traced")) == 0
+  tap_the_true_curve(first)
+  race_to_the_end(first)
+  expect scores(first) == ["100"] and stars(first, 5) == 3
+}
