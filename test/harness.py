@@ -19,7 +19,7 @@ class QuietHandler(http.server.SimpleHTTPRequestHandler):
 
 
 class Chromium:
-    """One tab, driven by the DevTools protocol over a pair of pipes."""
+    """One tab at a time, driven by the DevTools protocol over a pair of pipes."""
 
     def __init__(self):
         self.profile = tempfile.mkdtemp()
@@ -38,9 +38,15 @@ class Chromium:
         )
         for end in their_ends:
             os.close(end)
-        self.count, self.unread, self.session = 0, b"", {}
-        target = self.call("Target.createTarget", url="about:blank")["targetId"]
+        self.count, self.unread = 0, b""
+        self.open_window()
+
+    def open_window(self):
+        """Calls go to this window from now on. To return to it later, set `session` to the result."""
+        self.session = {}
+        target = self.call("Target.createTarget", url="about:blank", newWindow=True)["targetId"]
         self.session = self.call("Target.attachToTarget", targetId=target, flatten=True)
+        return self.session
 
     def send(self, method, **params):
         self.count += 1
@@ -110,6 +116,12 @@ def visit(address):
     browser.evaluate("window.isLeft = true")
     browser.call("Page.navigate", url=site + address)
     wait_for("!window.isLeft && document.querySelector('.chart')")
+
+
+def fill_storage():
+    browser.evaluate("""
+        for (let size = 1 << 22, count = 0; size > 0; )
+            try { localStorage[count++] = 'x'.repeat(size) } catch { size >>= 1 }""")
 
 
 class Chart:

@@ -3,7 +3,7 @@
 import unittest
 
 import harness
-from harness import Chart, click, race, switch_unit, visit, wait_for
+from harness import Chart, click, fill_storage, race, switch_unit, visit, wait_for
 
 
 def setUpModule():
@@ -63,9 +63,7 @@ class SavingTests(unittest.TestCase):
 
     def test_play_goes_on_when_the_storage_is_really_full(self):
         chart = Chart()
-        browser.evaluate("""
-            for (let size = 1 << 22, count = 0; size > 0; )
-                try { localStorage[count++] = 'x'.repeat(size) } catch { size >>= 1 }""")
+        fill_storage()
         chart.tap((7, 10))
         chart.tap((8, 4))
         race()

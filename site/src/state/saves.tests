@@ -3,8 +3,8 @@ import random
 import test_tabs { BrowserTab, css, open_blank_tab, open_tab }
 import ../rules/samples { numbers_like }
 import ../steps {
-  draw, hourly_levels, open_barrel, race_to_the_end, round_tab, scores, stars, start_over,
-  tap_the_true_curve, tower_in_address,
+  draw, handle, hourly_levels, open_barrel, race_to_the_end, round_tab, scores, stars, start_over,
+  switch_unit, tap_the_true_curve, tower_in_address, upright, wall,
 }
 
 with test_tabs
@@ -219,4 +219,71 @@ test "a window that started over with the storage full hears a later Start over"
   tap_the_true_curve(first)
   race_to_the_end(first)
   expect scores(first) == ["100"] and stars(first, 5) == 3
+}
+
+fn expect_no_work(tab: BrowserTab) {
+  expect tab.count(css(".earned")) == 0
+  if tab.address() == "/?workshop" {
+    expect wall(tab) == upright and tab.is_disabled("Undo")
+  } else {
+    expect tab.count(css(".sketched, .traced, .points")) == 0 and tab.is_disabled("Undo")
+  }
+
+  expect not tab.stored_keys(:local)
+    .any(key => ["sketch", "race", "draft"].any(it => key.starts_with(it)))
+  expect not (tab.stored(:local, "progress") else "").contains("rush")
+}
+
+test "after Start over no window shows or saves any work, whenever the storage has been full" {
+  set_time_limit(120s)
+  var rng = random.new(each(1..=6))
+  tabs = [open_blank_tab(), open_blank_tab(), open_blank_tab()]
+  var is_full = rng.chance(0.5)
+  for tab in tabs {
+    tab.set_storage_full(is_full)
+    tab.visit("/?round=5&tower=1")
+  }
+
+  // Each student works and starts over, and then does what would save any work that's left.
+  for _ in 0..3 {
+    for move in 0..10 {
+      if rng.chance(0.3) { is_full = not is_full }
+      for tab in tabs { tab.set_storage_full(is_full) }
+      tab = tabs[rng.below(3)]
+      is_in_workshop = tab.address() == "/?workshop"
+      if move == 5 {
+        start_over(tab)
+      } else if rng.chance(if move < 5 { 0.2 } else { 0.7 }) {
+        tab.click(round_tab(if is_in_workshop { "Breakfast rush" } else { "Workshop" }))
+      } else if move > 5 {
+        switch_unit(tab)
+      } else if is_in_workshop {
+        tab.press_in(handle(6), "home")
+      } else {
+        tap_the_true_curve(tab)
+        tab.click(css(".race"))
+      }
+
+      if move >= 5 {
+        for each_tab in tabs { expect_no_work(each_tab) }
+      }
+    }
+  }
+}
+
+test "a window that didn't hear of a Start over saves none of its old work" {
+  tab = open_barrel()
+  tab.set_storage_full(true)
+  tap_the_true_curve(tab)
+  if each(false, true) { race_to_the_end(tab) }
+  tab.set_storage_full(false)
+  tab.store(:local, "restarts", "1", is_heard: false)
+  match each("draw", "race", "switch", "leave") {
+    "draw" => draw(tab, [(9.0, 1.0)])
+    "race" => tab.click(css(".race"))
+    "switch" => switch_unit(tab)
+    else => tab.click(round_tab("Workshop"))
+  }
+
+  expect_no_work(tab)
 }

@@ -1,0 +1,86 @@
+#!/usr/bin/env python3
+"""Tries Start over in two real windows, with storage that's really full and pages that are frozen."""
+import itertools
+import unittest
+
+import harness
+from harness import Chart, click, fill_storage, race, switch_unit, visit, wait_for
+
+BARREL = "/?round=5&tower=1"
+IS_BLANK = "document.querySelector('.chart') && !document.querySelector('.sketched, .traced, .earned')"
+SAVED_WORK = """Object.keys(localStorage).filter(key =>
+    /^(sketch|race)/.test(key) || key == 'progress' && localStorage[key].includes('rush'))"""
+
+
+def setUpModule():
+    global browser, first, second
+    browser = harness.start()
+    first, second = browser.session, browser.open_window()
+
+
+def make_room():
+    browser.evaluate("Object.keys(localStorage).filter(key => key >= 0).forEach(key => delete localStorage[key])")
+
+
+def start_over():
+    click("Start over")
+    click("Forget it all")
+    wait_for("!document.querySelector('dialog')")
+
+
+def leave(how):
+    if how == "frozen":
+        browser.call("Page.setWebLifecycleState", state="frozen")
+    if how == "behind Back":
+        visit("/?round=2&tower=1")
+
+
+def come_back(how):
+    if how == "frozen":
+        browser.call("Page.setWebLifecycleState", state="active")
+    if how == "behind Back":
+        browser.evaluate("history.back()")
+        wait_for("location.search.includes('round=5')")
+
+
+class StartOverTests(unittest.TestCase):
+    def assert_forgotten(self, how, is_full_from_the_start, has_room_again):
+        browser.session = second
+        browser.call("Page.navigate", url="about:blank")
+        browser.session = first
+        chart = Chart()
+        if is_full_from_the_start:
+            browser.evaluate("localStorage.clear()")
+        fill_storage()
+
+        browser.session = second
+        visit(BARREL)
+        chart.tap((7, 10))
+        chart.tap((8, 4))
+        race()
+        wait_for("document.querySelector('.earned') && document.querySelector('.save-notice')")
+        leave(how)
+
+        browser.session = first
+        if has_room_again:
+            make_room()
+        start_over()
+        make_room()
+
+        # A switch of units saves whatever else is waiting.
+        browser.session = second
+        come_back(how)
+        wait_for(IS_BLANK)
+        wait_for("!localStorage[0]")
+        switch_unit()
+        wait_for("localStorage.unit == 'gallons'")
+        self.assertEqual(browser.evaluate(SAVED_WORK), [])
+
+    def test_a_window_forgets_its_work_wherever_it_was_and_whenever_the_storage_was_full(self):
+        for case in itertools.product(["open", "frozen", "behind Back"], [False, True], [False, True]):
+            with self.subTest(case):
+                self.assert_forgotten(*case)
+
+
+if __name__ == "__main__":
+    unittest.main()
