@@ -7,6 +7,7 @@ import harness
 from harness import Chart, click, fill_storage, race, switch_unit, visit, wait_for
 
 BARREL = "/?round=5&tower=1"
+MADE_BARREL = "/?wall=3,3,3,3,3,3,3&rush=7:00-8:00x3"
 IS_BLANK = "document.querySelector('.chart') && !document.querySelector('.sketched, .traced, .earned')"
 SAVED_WORK = """Object.keys(localStorage).filter(key =>
     /^(sketch|race)/.test(key) || key == 'progress' && localStorage[key].includes('rush'))"""
@@ -40,11 +41,11 @@ def come_back(how):
         browser.call("Page.setWebLifecycleState", state="active")
     if how == "behind Back":
         browser.evaluate("history.back()")
-        wait_for("location.search.includes('round=5')")
+        wait_for("!location.search.includes('round=2')")
 
 
 class StartOverTests(unittest.TestCase):
-    def assert_forgotten(self, how, is_full_from_the_start, has_room_again):
+    def assert_forgotten(self, address, how, is_full_from_the_start, has_room_again):
         browser.session = second
         browser.call("Page.navigate", url="about:blank")
         browser.session = first
@@ -54,7 +55,7 @@ class StartOverTests(unittest.TestCase):
         fill_storage()
 
         browser.session = second
-        visit(BARREL)
+        visit(address)
         chart.tap((7, 10))
         chart.tap((8, 4))
         race()
@@ -77,9 +78,27 @@ class StartOverTests(unittest.TestCase):
         self.assertEqual(browser.evaluate(SAVED_WORK), [])
 
     def test_a_window_forgets_its_work_wherever_it_was_and_whenever_the_storage_was_full(self):
-        for case in itertools.product(["open", "frozen", "behind Back"], [False, True], [False, True]):
+        ways = ["open", "frozen", "behind Back"]
+        for case in itertools.product([BARREL, MADE_BARREL], ways, [False, True], [False, True]):
             with self.subTest(case):
                 self.assert_forgotten(*case)
+
+    def test_a_message_may_come_before_the_erasing(self):
+        browser.session = first
+        Chart().tap((8, 6))
+        race()
+        browser.session = second
+        visit(BARREL)
+        wait_for("document.querySelector('.traced')")
+        browser.evaluate("(window.spy = new BroadcastChannel('restarts')).onmessage = () => window.isHeard = true")
+        browser.session = first
+        browser.evaluate("new BroadcastChannel('restarts').postMessage(null)")
+        browser.session = second
+        wait_for("window.isHeard")
+        browser.session = first
+        browser.evaluate(f"{SAVED_WORK}.forEach(key => delete localStorage[key])")
+        browser.session = second
+        wait_for(IS_BLANK)
 
 
 if __name__ == "__main__":

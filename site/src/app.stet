@@ -23,12 +23,7 @@ claim before saves.keep_race(puzzle, _, _) { saves.first_race(puzzle) returned n
 
 claim never uses Progress.record except [saves.keep_race]
 
-claim never uses Storage.set except [
-  saves.save,
-  saves.drop_unsaved,
-  saves.keep_race,
-  saves.forget_all_work,
-]
+claim never uses Storage.set except [saves.save, saves.start_afresh, saves.forget_all_work]
 
 // Start over asks first.
 claim before saves.forget_all_work() { dialog.confirm returned true }

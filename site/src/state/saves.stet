@@ -1,5 +1,6 @@
 // What this browser keeps. Each sketch and each race has a key of its own, so saving one can't undo
 // what another window has done to the rest.
+import browser
 import json
 import storage
 import ../rules/curve { Curve }
@@ -14,20 +15,28 @@ import ../rules/units { Unit }
 const bests_key = "progress"
 const draft_key = "draft"
 const unit_key = "unit"
+const restarts_key = "restarts"
 
 // A text that the browser wouldn't take, and the one that it was to replace.
 data Unsaved { text: Text, replaces: Text? }
 
 var unsaved = Map<Text, Unsaved>()
+var unsaved_bests = Progress {}
 
-live slot = storage.slot(bests_key, Progress {}, shows_notice: false)
-pub live bests = @slot.value
+// The slots only listen, since one that has failed to save stops following the other windows.
+live saved_bests = storage.slot(bests_key, Progress {})
+live restarts = storage.slot(restarts_key, 0, on.outside_change: if is_behind() { start_afresh() })
 
-pub live has_failed = @slot.has_failed or not @unsaved.is_empty()
+pub live bests = @saved_bests.value.merged_with(@unsaved_bests)
+pub live has_failed = @unsaved_bests != Progress {} or not @unsaved.is_empty()
 
-// This changes at each Start over, which is how the other windows hear of it.
-live restarts = storage.slot("restarts", 0, shows_notice: false, on.outside_change: drop_unsaved())
-pub live restart_count = @restarts.value
+// This goes up whenever this window learns of a Start over, and then it drops what it's showing.
+pub var restart_count = 0
+
+// The other windows learn of one from a count in the storage, or if there's no room for that, from
+// a message. A page that misses a message while it's behind Back is loaded afresh.
+var known_restarts = stored_restarts()
+var channel: BroadcastChannel? = BroadcastChannel(restarts_key) catch _ { none }
 
 fn sketch_key(puzzle: Puzzle) -> Text { "sketch/{puzzle.key()}" }
 fn race_key(puzzle: Puzzle) -> Text { "race/{puzzle.key()}" }
@@ -86,21 +95,8 @@ pub fn keep_if_first(puzzle: Puzzle, raced: Curve, real: Curve) {
 }
 
 fn keep_race(puzzle: Puzzle, raced: Curve, real: Curve) {
+  @unsaved_bests.record(puzzle, raced, real)
   save(race_key(keeper_of(puzzle)), json.encode(raced))
-  @slot.change(it => it.record(puzzle, raced, real))
-}
-
-// Removing a key works even when the browser's storage is full.
-pub fn forget_all_work() {
-  for key in Storage.keys(:local) {
-    if ["sketch/", "race/", bests_key, draft_key].any(start => key.starts_with(start)) {
-      _ = Storage.set(:local, key, none)
-    }
-  }
-
-  @slot.set(Progress {})
-  @restarts.change(count => count = count +% 1)
-  drop_unsaved_work()
 }
 
 fn text_at(key: Str) -> Text? {
@@ -109,8 +105,7 @@ fn text_at(key: Str) -> Text? {
 
 fn save(key: Str, text: Str) {
   @unsaved[key] = Unsaved { text, replaces: Storage.get(:local, key) }
-  write_unsaved()
-  if @slot.has_failed { @slot.set(stored_bests().merged_with(@bests)) }
+  if is_behind() { start_afresh() } else { write_unsaved() }
 }
 
 // Whatever failed earlier is tried again too, unless another window has saved over it since.
@@ -119,21 +114,63 @@ fn write_unsaved() {
     if Storage.get(:local, key) != waiting.replaces { continue }
     if not Storage.set(:local, key, waiting.text) { @unsaved[key] = waiting }
   }
+
+  @saved_bests.read_again()
+  if @unsaved_bests != Progress {} and Storage.set(:local, bests_key, json.encode(@bests)) {
+    @unsaved_bests = Progress {}
+    @saved_bests.read_again()
+  }
 }
 
-fn drop_unsaved() {
-  drop_unsaved_work()
-  if @slot.has_failed { @slot.set(stored_bests()) }
+// Removing a key works even when the browser's storage is full.
+pub fn forget_all_work() {
+  for key in work_keys() { _ = Storage.set(:local, key, none) }
+  is_counted = Storage.set(:local, restarts_key, "{stored_restarts() +% 1}")
+  if not is_counted and @channel is some(it) { it.post_message(none) }
+  wait_for_erasing.stop()
+  start_afresh()
 }
+
+fn work_keys() -> List<Text> {
+  Storage.keys(:local).filter(key => {
+    ["sketch/", "race/", bests_key, draft_key].any(start => key.starts_with(start))
+  })
+}
+
+fn stored_restarts() -> Int { Storage.get(:local, restarts_key)?.to_int() else 0 }
+
+// Whether the work that this window holds is from before a Start over.
+fn is_behind() -> Bool { stored_restarts() != @known_restarts }
 
 // The unit outlasts a Start over, which may well have made room for it.
-fn drop_unsaved_work() {
+fn start_afresh() {
+  @restart_count += 1
   @unsaved.retain((key, _) => key == unit_key)
+  @unsaved_bests = Progress {}
   write_unsaved()
 }
 
-// A slot that has failed to save stops following the other windows.
-fn stored_bests() -> Progress {
-  text = Storage.get(:local, bests_key) else return Progress {}
-  json.try_decode<Progress>(text) else Progress {}
+// A window stays behind until the end of the event in which it finds out, which may save again.
+task catch_up {
+  restart on @restart_count
+
+  @known_restarts = stored_restarts()
+}
+
+task follow_messages {
+  // A browser that blocks the storage may refuse the channel too.
+  opened = @channel else return
+  loop {
+    _ = await opened.next_message()
+    start_afresh()
+    if not work_keys().is_empty() { wait_for_erasing() }
+  }
+}
+
+// A message can overtake the erasing that it tells of, and then old work has just been read again.
+action wait_for_erasing() {
+  skip if running
+
+  while not work_keys().is_empty() { await Window.wait_for(["storage"]) }
+  start_afresh()
 }

@@ -164,7 +164,7 @@ test "stars that couldn't be saved join those that another window has saved sinc
   tap_the_true_curve(first)
   race_to_the_end(first)
   first.set_storage_full(false)
-  second.store(:local, "progress", `{"best":{"funnel":75}}`)
+  first.store(:local, "progress", `{"best":{"funnel":75}}`, is_heard: each(true, false))
   first.click("Smooth")
   expect not says_unsaved(first)
   for tab in [first, second] { expect stars(tab, 2) == 2 and stars(tab, 5) == 3 }
@@ -275,12 +275,13 @@ test "a window that didn't hear of a Start over saves none of its old work" {
   tab = open_barrel()
   tab.set_storage_full(true)
   tap_the_true_curve(tab)
-  if each(false, true) { race_to_the_end(tab) }
+  next = each("draw", "race", "switch", "leave")
+  if next != "race" and each(false, true) { race_to_the_end(tab) }
   tab.set_storage_full(false)
   tab.store(:local, "restarts", "1", is_heard: false)
-  match each("draw", "race", "switch", "leave") {
+  match next {
     "draw" => draw(tab, [(9.0, 1.0)])
-    "race" => tab.click(css(".race"))
+    "race" => tab.click("Race!")
     "switch" => switch_unit(tab)
     else => tab.click(round_tab("Workshop"))
   }
