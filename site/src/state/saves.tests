@@ -288,3 +288,15 @@ test "a window that didn't hear of a Start over saves none of its old work" {
 
   expect_no_work(tab)
 }
+
+test "a save that crosses a Start over is taken back, and the next student's work is left alone" {
+  tab = open_barrel()
+  tap_the_true_curve(tab)
+  race_to_the_end(tab)
+
+  // The other window didn't erase this work. If the news is late, it may be the next student's.
+  is_late = each(false, true)
+  if is_late { test_tabs.wait(2s) }
+  tab.store(:local, "restarts", "1")
+  if is_late { expect scores(tab) == ["100"] and stars(tab, 5) == 3 } else { expect_no_work(tab) }
+}
