@@ -20,6 +20,12 @@ const restarts_key = "restarts"
 // A text that the browser wouldn't take, and the one that it was to replace.
 data Unsaved { text: Text, replaces: Text? }
 
+// One window's changes to the storage reach the others well within this time.
+const crossing_time = 1s
+
+data Written { text: Text, at: Moment }
+
+var written = Map<Text, Written>()
 var unsaved = Map<Text, Unsaved>()
 var unsaved_bests = Progress {}
 
@@ -112,14 +118,19 @@ fn save(key: Str, text: Str) {
 fn write_unsaved() {
   for key, waiting in replace(edit @unsaved, Map()) {
     if Storage.get(:local, key) != waiting.replaces { continue }
-    if not Storage.set(:local, key, waiting.text) { @unsaved[key] = waiting }
+    if not write(key, waiting.text) { @unsaved[key] = waiting }
   }
 
   @saved_bests.read_again()
-  if @unsaved_bests != Progress {} and Storage.set(:local, bests_key, json.encode(@bests)) {
+  if @unsaved_bests != Progress {} and write(bests_key, json.encode(@bests)) {
     @unsaved_bests = Progress {}
     @saved_bests.read_again()
   }
+}
+
+fn write(key: Str, text: Str) -> Bool {
+  @written[key] = Written { text, at: Clock.now() }
+  Storage.set(:local, key, text)
 }
 
 // Removing a key works even when the browser's storage is full.
@@ -131,20 +142,27 @@ pub fn forget_all_work() {
   start_afresh()
 }
 
-fn work_keys() -> List<Text> {
-  Storage.keys(:local).filter(key => {
-    ["sketch/", "race/", bests_key, draft_key].any(start => key.starts_with(start))
-  })
+fn is_work(key: Str) -> Bool {
+  ["sketch/", "race/", bests_key, draft_key].any(start => key.starts_with(start))
 }
+
+fn work_keys() -> List<Text> { Storage.keys(:local).filter(key => is_work(key)) }
 
 fn stored_restarts() -> Int { Storage.get(:local, restarts_key)?.to_int() else 0 }
 
 // Whether the work that this window holds is from before a Start over.
 fn is_behind() -> Bool { stored_restarts() != @known_restarts }
 
-// The unit outlasts a Start over, which may well have made room for it.
 fn start_afresh() {
   @restart_count += 1
+
+  // The window that started over can't have erased a save that was still on its way.
+  for key, last in replace(edit @written, Map()) {
+    has_crossed = Clock.now() - last.at < crossing_time and Storage.get(:local, key) == last.text
+    if has_crossed and is_work(key) { _ = Storage.set(:local, key, none) }
+  }
+
+  // The unit outlasts a Start over, which may well have made room for it.
   @unsaved.retain((key, _) => key == unit_key)
   @unsaved_bests = Progress {}
   write_unsaved()
