@@ -1,5 +1,8 @@
 # Reviews
 
+All five of the bugs below have been fixed. The owner's answer to the questions is that they change
+nothing on the page, and README.md gives the limits.
+
 ## 2027-01-09, at 4b05503
 
 All of this was done on the built page in headless Chromium, with mouse, touch and key events. No
