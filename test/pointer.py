@@ -60,6 +60,15 @@ class PointerTests(unittest.TestCase):
         chart.hover([(8.5, 11), (9.5, 11)])
         self.assertEqual(chart.levels()[::12], [12, 8, 4, 2, 0])
 
+    def test_a_stroke_ends_when_the_window_loses_the_focus(self):
+        chart = Chart()
+        chart.press((6, 12))
+        chart.drag_slowly([(8, 4)])
+        browser.evaluate("window.dispatchEvent(new Event('blur'))")
+        chart.drag_slowly([(9, 9)])
+        chart.release((9, 9))
+        self.assertEqual(chart.levels()[::12], [12, 8, 4, 2, 0])
+
     def test_a_lost_release_changes_neither_its_stroke_nor_the_next(self):
         def sketch(seed, is_release_heard):
             rng, chart = random.Random(seed), Chart()

@@ -99,6 +99,18 @@ test "a bad link opens no tower, names its part, keeps its address and leaves th
   expect tab.address() == address and tab.count(css(".bad-link")) == 1
 }
 
+test "a part that's repeated or has no wall is explained, and only two tools are left" {
+  (address, complaint) = each(
+    ("{barrel}&shaft=1,1&shaft=1,1", "Its “shaft” part comes more than once."),
+    ("/?curved=1", "It has a “curved” part, but no “wall” part to go with it."),
+  )
+
+  tab = open_tab(address)
+  expect tab.texts(css(".bad-link p")) == [complaint]
+  expect tab.texts(css(".brief p")) == ["Mend the address, or pick a tab."]
+  expect tab.texts(css(".tools > *")) == ["Start over", "Help"]
+}
+
 test "a link that's just within the limits opens, and so does an old one" {
   expect liters(open_tab("{barrel}&shaft=0,2.7")) == "247,680 L"
   expect liters(open_tab(each("/?round=5&tower=1", "/?round=5&tower=1&round=2&tower=7&from=mail")))

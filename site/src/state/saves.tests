@@ -3,8 +3,8 @@ import random
 import test_tabs { BrowserTab, css, open_blank_tab, open_tab }
 import ../rules/samples { numbers_like }
 import ../steps {
-  draw, handle, hourly_levels, open_barrel, race_to_the_end, round_tab, scores, stars, start_over,
-  switch_unit, tap_the_true_curve, tower_in_address, upright, wall,
+  draw, handle, hourly_levels, liters, open_barrel, race_to_the_end, round_tab, scores, stars,
+  start_over, switch_unit, tap_the_true_curve, tower_in_address, upright, wall,
 }
 
 with test_tabs
@@ -23,6 +23,21 @@ test "the keys and the text that a tower's work is saved under stay as they are"
   tab.visit("/?round=5")
   expect tab.address() == "/?round=5&tower=1" and hourly_levels(tab) == [8.0, 4.0, 2.0]
   expect scores(tab)[0] == "39"
+}
+
+test "a tower's new work is saved under its lowest number alone, whichever number is showing" {
+  tab = open_tab("/?round=5&tower=561")
+  draw(tab, [(8.0, 6.0)])
+  tab.visit("/?round=5&tower=498")
+  expect hourly_levels(tab) == [9.0, 6.0, 3.0] and liters(tab) == "227,200 L"
+  race_to_the_end(tab)
+  expect scores(tab) == ["44"]
+  tab.visit("/?round=5")
+  expect tab.address() == "/?round=5&tower=498"
+  tab.visit("/?round=5&tower=561")
+  expect scores(tab) == ["44"]
+  expect tab.stored_keys(:local).sorted()
+    == ["progress", "race/rush/124", "sketch/rush/124", "tower/rush"]
 }
 
 // Saves what the page would for these taps, which are each an hour and a level in meters.
@@ -180,6 +195,26 @@ test "Start over forgets work that couldn't be saved, in either window" {
   tab.click(round_tab("Oddball"))
   tab.click(round_tab("Breakfast rush"))
   expect tab.count(css(".sketched, .traced, .earned")) == 0 and not says_unsaved(tab)
+}
+
+test "new stars replace ones that can't be read, and Start over leaves an unrelated key" {
+  tab = open_blank_tab()
+  tab.store(:local, "progress", "?")
+  tab.store(:local, "theme", "dark")
+  tab.visit("/?round=5&tower=1")
+  tap_the_true_curve(tab)
+  race_to_the_end(tab)
+  tab.reload()
+  expect stars(tab, 5) == 3
+  start_over(tab)
+  expect stars(tab, 5) == 0 and tab.stored(:local, "theme") == "dark"
+}
+
+test "Start over erases any key that begins as the stars' or the draft's does" {
+  tab = open_barrel()
+  for key in ["progress.unread", "progress-quiz", "drafts"] { tab.store(:local, key, "?") }
+  start_over(tab)
+  expect tab.stored_keys(:local).sorted() == ["restarts", "tower/rush"]
 }
 
 test "Start over works while the storage is full" {

@@ -31,6 +31,17 @@ test "the true curve can be drawn with the keys alone" {
   expect tab.texts(css(".points")) == ["100"]
 }
 
+test "Shift makes the pen's moves small, and an arrow with Ctrl is left to the browser" {
+  tab = open_barrel()
+  tab.focus(chart())
+  for key in ["right", "right", "right", "shift+right"] { tab.press(key) }
+  expect tab.texts(css(".tip-text")) == ["8.75 m at 7:05"] and tab.count(css(".sketched")) == 0
+  tab.press("ctrl+up")
+  expect tab.texts(css(".tip-text")) == ["8.75 m at 7:05"] and tab.count(css(".sketched")) == 0
+  tab.press("shift+up")
+  expect tab.texts(css(".tip-text")) == ["8.80 m at 7:05"] and tab.count(css(".dot")) == 1
+}
+
 test "an arrow nudges the point that has just been tapped" {
   tab = open_barrel()
   draw(tab, [(7.0, 10.0)])

@@ -95,6 +95,15 @@ test "a second finger doesn't disturb a stroke, and a canceled touch leaves no m
   expect hourly_levels(tab) == [8.0, 4.0, 1.3]
 }
 
+test "the right button draws nothing" {
+  tab = open_barrel()
+  aim(tab, 8.0, 6.0)
+  tab.right_click(chart())
+  expect tab.count(css(".sketched")) == 0
+  draw(tab, [(8.0, 6.0)])
+  expect tab.count(css(".sketched")) == 1
+}
+
 test "a stroke stays in its own round if the round changes under it" {
   tab = open_barrel()
   aim(tab, 8.0, 4.0)

@@ -23,6 +23,21 @@ test "the coach names the hours of an impossible stretch, and says why" {
   expect remark(tab).starts_with(expected)
 }
 
+test "the coach explains the first of three impossible stretches, and counts the others" {
+  tab = open_barrel()
+  for corner in [(6.5, 9.0), (7.0, 9.0), (7.5, 5.0), (8.0, 6.0), (8.5, 2.0), (9.0, 2.0)] {
+    draw(tab, [corner])
+  }
+
+  expect tab.count(css(".impossible")) == 3
+  expect remark(tab)
+    == [
+      "Impossible from 6:30 to 7:00, and in 2 more places.",
+      "The level can't stand still, since water is always leaving.",
+      "Draw over it, or smooth out a wobble.",
+    ].join(" ")
+}
+
 test "the true curve gets full marks, whether it's drawn in a flash or slowly" {
   tab = open_barrel()
   match each("flash", "slowly") {
@@ -166,6 +181,18 @@ test "a neck that's missed during the rush is named beside it" {
   expect remark(tab).contains(
     "from 7:40 to 8:00. The rush was draining it twice as fast. The tank is narrower there than"
   )
+}
+
+test "in a rush, levels that were at different heights are named beside it" {
+  tab = tap_and_race("/?round=8&tower=2", [(7.0, 6.0), (8.0, 2.0)])
+  expect tab.texts(css(".points")) == ["0"]
+  expect remark(tab)
+    == [
+      "The level fell 3.34 m, and yours fell 0.33 m, from 8:00 to 8:20.",
+      "The rush was draining it three times as fast.",
+      "The levels were at different heights, and your surface was the wider.",
+      "Redraw that part, and watch your tower change.",
+    ].join(" ")
 }
 
 test "the tank is called wider only if it holds more at the heights that its level passed" {
