@@ -1,5 +1,5 @@
 import test_tabs { BrowserTab, css, open_tab }
-import ./steps { draw, hourly_levels, open_barrel, race_to_the_end, round_tab }
+import ./steps { draw, hourly_levels, open_barrel, round_tab, tap_and_race }
 
 with test_tabs
 
@@ -85,16 +85,14 @@ test "a phone shows all of the page's width, with the race button in reach" {
   tab.scroll_by(css("h1"), 0.0, 5000.0)
   button = tab.bounding_box("Race!")
   expect button.y + button.height <= 740.0 and tab.bounding_box(css(".real .scene")).y >= 0.0
-  draw(tab, [(8.0, 4.0)])
-  race_to_the_end(tab)
+  tap_and_race(tab, [(8.0, 4.0)])
   expect hourly_levels(tab) == [8.0, 4.0, 2.0]
   expect not tab.overflows_horizontally(css("html"))
 }
 
 test "the last round offers another tower" {
   tab = open_tab("/?round=8&tower=3")
-  draw(tab, [(8.0, 4.0)])
-  race_to_the_end(tab)
+  tap_and_race(tab, [(8.0, 4.0)])
   tab.click("Play again")
   expect tab.address().starts_with("/?round=8&") and tab.address() != "/?round=8&tower=3"
   expect tab.is_disabled("Race!")

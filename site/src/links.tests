@@ -1,6 +1,6 @@
 // Made towers, as their links open them.
 import test_tabs { css, open_tab }
-import ./steps { draw, hourly_levels, liters, race_to_the_end, round_tab, scores, start_over }
+import ./steps { hourly_levels, liters, round_tab, scores, start_over, tap_and_race }
 
 with test_tabs
 
@@ -10,8 +10,7 @@ test "a made tower is raced and scored, but its stars are on no tab" {
   tab = open_tab(barrel)
   expect liters(tab) == "339,360 L" and tab.count(css(".sketched, .traced")) == 0
   expect tab.texts(css(".tools button")) == ["Numbers", "Copy link", "Start over", "Help"]
-  draw(tab, [(8.0, 6.0)])
-  race_to_the_end(tab)
+  tap_and_race(tab, [(8.0, 6.0)])
   if each(false, true) { tab.reload() }
   expect scores(tab) == ["100"] and tab.name_of(css(".score .stars")) == "3 stars"
   expect tab.count(css("[role=tab] .earned")) == 0 and not tab.is_visible("Next round")
@@ -22,8 +21,7 @@ test "however a design is spelled, it has one sketch and one first race" {
   expect liters(tab) == "150,720 L"
   expect tab.texts(css(".rate, .rush-rate"))
     == ["The town draws 471 L/min", "Rush ×5", "2,355 L/min"]
-  draw(tab, [(8.0, 6.0)])
-  race_to_the_end(tab)
+  tap_and_race(tab, [(8.0, 6.0)])
   expect scores(tab) == ["42"]
   for address in [
     "/?rush=7:00-7:20x5&from=mail&round=2&shaft=0,0&wall=2.0,2,2,2,2,2,2.0",
@@ -40,8 +38,7 @@ test "however a design is spelled, it has one sketch and one first race" {
 
 test "curves make another tower of a wall that isn't upright" {
   tab = open_tab("/?wall=4,1,4,1,4,1,4&curved=1")
-  draw(tab, [(8.0, 6.0)])
-  race_to_the_end(tab)
+  tap_and_race(tab, [(8.0, 6.0)])
   expect tab.stored_keys(:local).has("race/made/wall=4,1,4,1,4,1,4&curved=1")
   tab.visit("/?wall=4,1,4,1,4,1,4")
   expect tab.count(css(".sketched, .traced")) == 0
@@ -49,8 +46,7 @@ test "curves make another tower of a wall that isn't upright" {
 
 test "Start over forgets a made tower's sketch and race" {
   tab = open_tab(barrel)
-  draw(tab, [(8.0, 6.0)])
-  race_to_the_end(tab)
+  tap_and_race(tab, [(8.0, 6.0)])
   start_over(tab)
   if each(false, true) { tab.reload() }
   expect tab.address() == barrel and tab.count(css(".sketched, .traced")) == 0

@@ -1,12 +1,21 @@
-// What a person does on the chart, and how to read it back. The chart's measures are written out
-// again here, so that a slip in the page's own scale shows up.
-import test_tabs { BrowserTab, css, open_tab }
+// What the page tests share: what a person does on the page, and how to read it back. The chart's
+// measures are written out again here, so that a slip in the page's own scale shows up.
+import test_tabs { BrowserTab, css, open_blank_tab, open_tab }
 
 // A barrel of 280,800 liters, whose town draws 780 a minute, and three times that from seven to
 // eight. So on the hours its level is 12, 10, 4, 2 and 0 meters.
 pub fn open_barrel() -> BrowserTab {
   tab = open_tab("/?round=5&tower=1")
   tab.set_frame_rate(10)
+  tab
+}
+
+// The buttons are larger there than they are for a mouse.
+pub fn open_on_touch_screen(address: Str, is_storage_full: Bool = false) -> BrowserTab {
+  tab = open_blank_tab()
+  tab.add_touch_screen()
+  tab.set_storage_full(is_storage_full)
+  tab.visit(address)
   tab
 }
 
@@ -31,6 +40,15 @@ pub fn draw(tab: BrowserTab, corners: [(F64, F64)], pause: Duration = 0s) {
 
   tab.pointer_up()
 }
+
+pub fn tap_points(tab: BrowserTab, points: [(F64, F64)]) {
+  for point in points { draw(tab, [point]) }
+}
+
+// These give the barrel's true curve.
+pub const true_taps = [(7.0, 10.0), (8.0, 4.0)]
+
+pub fn tap_the_true_curve(tab: BrowserTab) { tap_points(tab, true_taps) }
 
 pub fn number_in(tab: BrowserTab, selector: Str, attribute: Str) -> F64 {
   tab.attribute(css(selector), attribute)?.to_float() else panic("{attribute} isn't a number")
@@ -58,10 +76,15 @@ pub fn race_to_the_end(tab: BrowserTab) {
   tab.click("Skip")
 }
 
-pub fn tap_the_true_curve(tab: BrowserTab) {
-  draw(tab, [(7.0, 10.0)])
-  draw(tab, [(8.0, 4.0)])
+pub fn tap_and_race(tab: BrowserTab, points: [(F64, F64)]) {
+  tap_points(tab, points)
+  race_to_the_end(tab)
 }
+
+pub fn wind_clock(tab: BrowserTab, minute: Int) { tab.type("Time of morning", "{minute}") }
+
+// The clock, and then the water that's drawn, left and there in all.
+pub fn ledger(tab: BrowserTab) -> List<Text> { tab.texts(css(".clock, .amount b")) }
 
 // The score, and then the practice score if there's one.
 pub fn scores(tab: BrowserTab) -> List<Text> { tab.texts(css(".points, .practice")) }

@@ -3,7 +3,7 @@ import ./samples { designed, random_design }
 
 const barrel = "wall=3,3,3,3,3,3,3"
 
-test "the ticket's example is read, and is written the same way" {
+test "a link with all four parts is read, and is written the same way" {
   query = "wall=3,3,2.5,1.5,2.5,3,3&curved=1&shaft=0.5,1&rush=7:00-8:00x4"
   rush = Surge { from: 3, until: 6, factor: 4 }
   plan = designed([30, 30, 25, 15, 25, 30, 30], is_curved: true, shaft: (5, 10), rush: rush)

@@ -13,7 +13,7 @@ fn has_hourly_levels(plan: Design, levels: [Int]) -> Bool {
   every i in 0..3 { (built.level_at((i + 1) * 3600) - levels[i]).abs() <= 10 }
 }
 
-test "the ticket's designs have its liters, rates and levels" {
+test "some plain and some extreme designs have their known liters, rates and levels" {
   expect figures(design.barrel()) == (339_360, 1414)
   expect curve.traced_by(tower_of(design.barrel())) == samples.diagonal()
   expect figures(designed([30; 7], shaft: (0, 20))) == (288_960, 1204)

@@ -1,5 +1,5 @@
-// A drum of 30 m² and 4 m, on a neck of 5 m² and 8 m.
-fn mushroom() -> Tank {
+// A drum of 30 m² and 4 m, on one of 5 m² and 8 m. Each millimeter of it holds whole liters.
+fn two_drums() -> Tank {
   Tank([
     Mark { level: 12_000, liters: 160_000 },
     Mark { level: 8000, liters: 40_000 },
@@ -8,13 +8,13 @@ fn mushroom() -> Tank {
 }
 
 test "the same liters lower the level slowly in a bulge and quickly in a neck" {
-  levels = [160_000, 130_000, 40_000, 10_000, 0].map(liters => mushroom().level_of(liters))
+  levels = [160_000, 130_000, 40_000, 10_000, 0].map(liters => two_drums().level_of(liters))
   expect levels == [12_000, 11_000, 8000, 2000, 0]
 }
 
 test "a band's area comes from its liters and its thickness" {
-  expect mushroom().bands().map(band => band.area()) == [30.0, 5.0]
-  expect [12_000, 8000, 7999, 0].map(level => mushroom().band_at(level).area())
+  expect two_drums().bands().map(band => band.area()) == [30.0, 5.0]
+  expect [12_000, 8000, 7999, 0].map(level => two_drums().band_at(level).area())
     == [30.0, 30.0, 5.0, 5.0]
 }
 
@@ -27,11 +27,11 @@ test "the level is that of pouring the water in a millimeter at a time" (amount:
     level += 1
   }
 
-  expect mushroom().level_of(liters) == level
+  expect two_drums().level_of(liters) == level
 }
 
 test "tanks are compared between two levels, and those that are alike there hold the same" {
-  // This is the mushroom up to 7.003 m, and holds a liter more from there to 8 m.
+  // This is the same up to 7.003 m, and holds a liter more from there to 8 m.
   other = Tank([
     Mark { level: 12_000, liters: 160_000 },
     Mark { level: 8000, liters: 40_001 },
@@ -46,6 +46,6 @@ test "tanks are compared between two levels, and those that are alike there hold
     (0, 12_000, false, false),
   )
 
-  expect mushroom().holds_less(other, low, high) == is_less
-  expect other.holds_less(mushroom(), low, high) == is_more
+  expect two_drums().holds_less(other, low, high) == is_less
+  expect other.holds_less(two_drums(), low, high) == is_more
 }

@@ -1,7 +1,7 @@
 import test_tabs { css, open_tab, wait }
 import ../steps {
-  aim, draw, hourly_levels, liters, open_barrel, race_to_the_end, round_tab, scores, stars,
-  start_over, tap_the_true_curve,
+  aim, draw, hourly_levels, liters, open_barrel, round_tab, scores, stars, start_over, tap_and_race,
+  tap_the_true_curve, true_taps,
 }
 
 with test_tabs
@@ -22,8 +22,7 @@ test "a sketch outlasts a reload in another round, and a reload in mid-race acts
 
 test "a reload doesn't buy a second first race" {
   tab = open_barrel()
-  draw(tab, [(8.0, 6.0)])
-  race_to_the_end(tab)
+  tap_and_race(tab, [(8.0, 6.0)])
   tab.reload()
   expect scores(tab) == ["39"] and hourly_levels(tab, ".traced") == [10.0, 4.0, 2.0]
   expect tab.texts(css(".key text")) == ["Real", "Yours"]
@@ -69,8 +68,7 @@ test "Start over asks first, and then forgets every sketch, race and star" {
   tab = open_tab("/?round=4&tower=12")
   draw(tab, [(8.0, 6.0)])
   tab.visit("/?round=5&tower=1")
-  tap_the_true_curve(tab)
-  race_to_the_end(tab)
+  tap_and_race(tab, true_taps)
   tab.click("Start over")
   tab.click("Cancel")
   expect scores(tab) == ["100"] and stars(tab, 5) == 3 and tab.count(css(".dot")) == 2
@@ -114,8 +112,7 @@ test "Back and Forward go through each new tower, and leaving a race that way ac
 
 test "another number of the barrel has its sketch and its first race, and keeps its address" {
   tab = open_barrel()
-  draw(tab, [(8.0, 6.0)])
-  race_to_the_end(tab)
+  tap_and_race(tab, [(8.0, 6.0)])
   tab.visit("/?round=5&tower=59")
   expect scores(tab) == ["39"] and hourly_levels(tab) == [9.0, 6.0, 3.0]
   expect tab.address() == "/?round=5&tower=59"

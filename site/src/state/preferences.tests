@@ -1,6 +1,6 @@
 import test_tabs { BrowserTab, css, open_blank_tab }
 import ../steps {
-  draw, liters, open_barrel, race_to_the_end, round_tab, scores, start_over, switch_unit,
+  draw, liters, open_barrel, round_tab, scores, start_over, switch_unit, tap_and_race,
 }
 
 with test_tabs
@@ -28,8 +28,7 @@ test "the unit lasts through New tower, another round, the workshop, a reload an
 
 test "a switch saves the unit and nothing else" {
   tab = open_barrel()
-  draw(tab, [(8.0, 6.0)])
-  race_to_the_end(tab)
+  tap_and_race(tab, [(8.0, 6.0)])
   keys = tab.stored_keys(:local)
   before = keys.map(key => tab.stored(:local, key))
   switch_unit(tab)
@@ -49,8 +48,7 @@ test "with the storage full, the switch still works and play goes on" {
   tab.set_storage_full(true)
   switch_unit(tab)
   expect liters(tab) == "74,180 gal" and tab.count(css(".save-notice")) == 1
-  draw(tab, [(8.0, 6.0)])
-  race_to_the_end(tab)
+  tap_and_race(tab, [(8.0, 6.0)])
   expect scores(tab) == ["39"] and liters(tab) == "74,180 gal"
   start_over(tab)
   expect liters(tab) == "74,180 gal"

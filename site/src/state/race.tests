@@ -1,12 +1,10 @@
 import test_tabs { BrowserTab, becomes_true, css, wait }
 import ../steps {
-  aim, draw, hourly_levels, number_in, open_barrel, points_of, race_to_the_end, round_tab, scores,
-  x_at, y_at,
+  aim, draw, hourly_levels, ledger, number_in, open_barrel, points_of, round_tab, scores,
+  tap_and_race, wind_clock, x_at, y_at,
 }
 
 with test_tabs
-
-fn ledger(tab: BrowserTab) -> List<Text> { tab.texts(css(".clock, .amount b")) }
 
 fn liters_shown(tab: BrowserTab) -> List<Int> {
   ledger(tab)[1..].filter_map(text => text.replace(",", "").replace(" L", "").to_int())
@@ -42,16 +40,15 @@ test "the liters on the page add up all through a race" {
 
 test "winding the clock back moves the liters, the water and both runners" {
   tab = open_barrel()
-  draw(tab, [(8.0, 5.0)])
-  race_to_the_end(tab)
-  tab.type("Time of morning", "90")
+  tap_and_race(tab, [(8.0, 5.0)])
+  wind_clock(tab, 90)
   expect ledger(tab) == ["7:30", "117,000 L", "163,800 L", "280,800 L"]
   expect number_in(tab, ".real .water", "y") == y_at(7.0)
   expect number_in(tab, ".real .runner", "cx") == x_at(7.5)
   expect number_in(tab, ".real .runner", "cy") == y_at(7.0)
   expect number_in(tab, ".yours .runner", "cy") == y_at(6.75)
   expect tab.count(css(".real .rushing")) == 1
-  tab.type("Time of morning", "120")
+  wind_clock(tab, 120)
   expect tab.count(css(".real .rushing")) == 0
 }
 
@@ -92,8 +89,7 @@ test "a round that's left in mid-race has its result waiting, and the next race 
 
 test "clearing the sketch after a race leaves just the real level" {
   tab = open_barrel()
-  draw(tab, [(8.0, 6.0)])
-  race_to_the_end(tab)
+  tap_and_race(tab, [(8.0, 6.0)])
   gap_at_eight = points_of(tab, ".gap").filter(((x, _)) => x == x_at(8.0)).map(((_, y)) => y)
   expect gap_at_eight == [y_at(4.0), y_at(6.0)] and tab.count(css(".runner")) == 2
   tab.click("Clear")
@@ -125,8 +121,7 @@ test "a race waits while its tab is hidden" {
 
 test "Undo after a race takes back the point, and not the race" {
   tab = open_barrel()
-  draw(tab, [(8.0, 6.0)])
-  race_to_the_end(tab)
+  tap_and_race(tab, [(8.0, 6.0)])
   if each(false, true) { tab.click("Undo") } else { tab.press("ctrl+z") }
   expect tab.count(css(".dot, .sketched")) == 0 and scores(tab) == ["39"]
   expect hourly_levels(tab, ".traced") == [10.0, 4.0, 2.0] and not tab.is_visible("Race!")

@@ -4,7 +4,8 @@ import test_tabs { BrowserTab, css, open_blank_tab, open_tab }
 import ../rules/samples { numbers_like }
 import ../steps {
   draw, handle, hourly_levels, liters, open_barrel, race_to_the_end, round_tab, scores, stars,
-  start_over, switch_unit, tap_the_true_curve, tower_in_address, upright, wall,
+  start_over, switch_unit, tap_and_race, tap_the_true_curve, tower_in_address, true_taps, upright,
+  wall,
 }
 
 with test_tabs
@@ -99,8 +100,7 @@ test "saved work that can't be read leaves a tower that can be played" {
   for key in ["tower/rush", "sketch/rush/1", "race/rush/1"] { tab.store(:local, key, damaged) }
   tab.visit("/?round=5")
   tab.visit("/?round=5&tower=1")
-  draw(tab, [(8.0, 6.0)])
-  race_to_the_end(tab)
+  tap_and_race(tab, [(8.0, 6.0)])
   tab.reload()
   expect scores(tab) == ["39"]
 }
@@ -108,8 +108,7 @@ test "saved work that can't be read leaves a tower that can be played" {
 test "New tower picks one that hasn't been raced while any remain, and then any other" {
   set_time_limit(120s)
   tab = open_barrel()
-  draw(tab, [(8.0, 6.0)])
-  race_to_the_end(tab)
+  tap_and_race(tab, [(8.0, 6.0)])
   raced = tab.stored(:local, "race/rush/1")
   unraced = [numbers_like(:rush, 500), numbers_like(:rush, 999)]
 
@@ -125,8 +124,7 @@ test "New tower picks one that hasn't been raced while any remain, and then any 
   for _ in 0..2 {
     tab.click("New tower")
     picked.push(tower_in_address(tab))
-    draw(tab, [(8.0, 6.0)])
-    race_to_the_end(tab)
+    tap_and_race(tab, [(8.0, 6.0)])
   }
 
   expect unraced.all(numbers => picked.count(it => numbers.has(it)) == 1)
@@ -139,8 +137,7 @@ test "with the storage full, old stars stay, play goes on, and the page says tha
   tab.store(:local, "progress", `{"best":{"funnel":75}}`)
   tab.set_storage_full(true)
   tab.visit("/?round=5&tower=1")
-  tap_the_true_curve(tab)
-  race_to_the_end(tab)
+  tap_and_race(tab, true_taps)
   expect scores(tab) == ["100"] and says_unsaved(tab)
   tab.click(round_tab("Oddball"))
   tab.click(round_tab("Breakfast rush"))
@@ -176,8 +173,7 @@ test "a sketch that couldn't be saved doesn't replace another window's later one
 test "stars that couldn't be saved join those that another window has saved since" {
   (first, second) = (open_barrel(), open_tab("/?round=4&tower=1"))
   first.set_storage_full(true)
-  tap_the_true_curve(first)
-  race_to_the_end(first)
+  tap_and_race(first, true_taps)
   first.set_storage_full(false)
   first.store(:local, "progress", `{"best":{"funnel":75}}`, is_heard: each(true, false))
   first.click("Smooth")
@@ -188,8 +184,7 @@ test "stars that couldn't be saved join those that another window has saved sinc
 test "Start over forgets work that couldn't be saved, in either window" {
   (tab, other) = (open_barrel(), open_barrel())
   tab.set_storage_full(true)
-  tap_the_true_curve(tab)
-  race_to_the_end(tab)
+  tap_and_race(tab, true_taps)
   tab.set_storage_full(false)
   start_over(each(tab, other))
   tab.click(round_tab("Oddball"))
@@ -202,8 +197,7 @@ test "new stars replace ones that can't be read, and Start over leaves an unrela
   tab.store(:local, "progress", "?")
   tab.store(:local, "theme", "dark")
   tab.visit("/?round=5&tower=1")
-  tap_the_true_curve(tab)
-  race_to_the_end(tab)
+  tap_and_race(tab, true_taps)
   tab.reload()
   expect stars(tab, 5) == 3
   start_over(tab)
@@ -219,8 +213,7 @@ test "Start over erases any key that begins as the stars' or the draft's does" {
 
 test "Start over works while the storage is full" {
   tab = open_barrel()
-  tap_the_true_curve(tab)
-  race_to_the_end(tab)
+  tap_and_race(tab, true_taps)
   tab.set_storage_full(true)
   start_over(tab)
   if each(false, true) { tab.reload() }
@@ -231,8 +224,7 @@ test "Start over works while the storage is full" {
 test "with the storage full, Start over reaches another window, whose work doesn't come back" {
   (first, second) = (open_barrel(), open_barrel())
   for tab in [first, second] { tab.set_storage_full(true) }
-  tap_the_true_curve(second)
-  race_to_the_end(second)
+  tap_and_race(second, true_taps)
   start_over(first)
   expect second.count(css(".sketched, .traced, .earned")) == 0
   for tab in [first, second] { tab.set_storage_full(false) }
@@ -247,12 +239,10 @@ test "a window that started over with the storage full hears a later Start over"
   for tab in [first, second] { tab.set_storage_full(true) }
   start_over(first)
   for tab in [first, second] { tab.set_storage_full(false) }
-  draw(first, [(8.0, 6.0)])
-  race_to_the_end(first)
+  tap_and_race(first, [(8.0, 6.0)])
   start_over(second)
   expect first.count(css(".sketched, .traced")) == 0
-  tap_the_true_curve(first)
-  race_to_the_end(first)
+  tap_and_race(first, true_taps)
   expect scores(first) == ["100"] and stars(first, 5) == 3
 }
 
@@ -326,8 +316,7 @@ test "a window that didn't hear of a Start over saves none of its old work" {
 
 test "a save that crosses a Start over is taken back, and the next student's work is left alone" {
   tab = open_barrel()
-  tap_the_true_curve(tab)
-  race_to_the_end(tab)
+  tap_and_race(tab, true_taps)
 
   // The other window didn't erase this work. If the news is late, it may be the next student's.
   is_late = each(false, true)

@@ -1,8 +1,8 @@
 // The ways between the workshop and a made tower.
 import test_tabs { BrowserTab, css, open_tab, wait }
 import ../steps {
-  aim, draft_figures, drag_wall, draw, handle, hourly_levels, liters, open_workshop,
-  race_to_the_end, round_tab, scores, start_over, upright, wall,
+  aim, draft_figures, drag_wall, draw, handle, hourly_levels, liters, open_workshop, round_tab,
+  scores, start_over, tap_and_race, upright, wall,
 }
 
 with test_tabs
@@ -62,8 +62,7 @@ test "a copied link opens the same tower in another browser, and leaves its draf
   expect liters(friend) == "264,000 L" and friend.count(css(".traced")) == 0
   friend.click("Copy link")
   expect friend.copied()?.ends_with(address) == true
-  draw(friend, [(8.0, 6.0)])
-  race_to_the_end(friend)
+  tap_and_race(friend, [(8.0, 6.0)])
   expect hourly_levels(friend, ".traced") == [10.6, 8.8, 6.2]
   friend.click(round_tab("Workshop"))
   expect wall(friend) == upright
@@ -79,8 +78,7 @@ test "Reshape replaces the draft, Undo brings it back, and Start over forgets bo
   drag_wall(maker, 6, 1.0)
   if maker == tab { tab.visit(address) }
   expect tab.texts(css(".rate")) == ["The town draws 1,153 L/min"]
-  draw(tab, [(8.0, 6.0)])
-  race_to_the_end(tab)
+  tap_and_race(tab, [(8.0, 6.0)])
   tab.click("Reshape")
   expect wall(tab) == "4.0 1.0 4.0 1.0 4.0 1.0 4.0" and tab.is_checked("Curved wall")
   tab.click("Undo")

@@ -1,7 +1,7 @@
-import test_tabs { css, open_tab }
+import test_tabs { css }
 import ../steps {
-  aim, chart, draw, hourly_levels, number_in, open_barrel, points_of, race_to_the_end, round_tab,
-  x_at, y_at,
+  aim, chart, draw, hourly_levels, number_in, open_barrel, points_of, round_tab, tap_and_race,
+  tap_points, x_at, y_at,
 }
 
 with test_tabs
@@ -16,8 +16,7 @@ test "a stroke replaces the invitation with a curve that follows the pen" {
 
 test "taps are joined by straight lines" {
   tab = open_barrel()
-  draw(tab, [(9.0, 1.0)])
-  draw(tab, [(7.0, 11.0)])
+  tap_points(tab, [(9.0, 1.0), (7.0, 11.0)])
   expect hourly_levels(tab) == [11.0, 6.0, 1.0] and tab.count(css(".dot")) == 2
 }
 
@@ -33,8 +32,7 @@ test "the rush is drawn at its hours, three times as tall as the usual demand" {
 
 test "a rise is marked over just its own hours, until it's drawn over" {
   tab = open_barrel()
-  draw(tab, [(7.0, 6.0)])
-  draw(tab, [(8.0, 8.0)])
+  tap_points(tab, [(7.0, 6.0), (8.0, 8.0)])
   marked = points_of(tab, ".impossible polyline").map(((x, _)) => x)
   expect marked.first() == x_at(7.0) and marked.last() == x_at(8.0)
   expect number_in(tab, ".impossible rect", "x") == x_at(7.0)
@@ -149,7 +147,7 @@ test "in a small window, stairs of the screen's larger pixels are read as a slop
 
 test "each impossible stretch gets a mark of its own" {
   tab = open_barrel()
-  for corner in [(6.5, 9.0), (7.0, 9.0), (8.0, 3.0), (9.0, 5.0)] { draw(tab, [corner]) }
+  tap_points(tab, [(6.5, 9.0), (7.0, 9.0), (8.0, 3.0), (9.0, 5.0)])
   marks = [(6.5, 72), (8.0, 144)].map(((hour, width)) => {
     tab.count(css(".impossible rect[x='{x_at(hour)}'][width='{width}']"))
   })
@@ -171,10 +169,7 @@ test "nothing that a stroke changes can move the chart, in any window, before or
   set_time_limit(120s)
   (width, height) = each((320, 568), (360, 740), (430, 800), (700, 800), (800, 560), (1366, 600))
   tab = open_barrel()
-  if each(false, true) {
-    draw(tab, [(8.0, 6.0)])
-    race_to_the_end(tab)
-  }
+  if each(false, true) { tap_and_race(tab, [(8.0, 6.0)]) }
 
   tab.resize(width, height)
   tab.scroll_by(css("h1"), 0.0, 5000.0)

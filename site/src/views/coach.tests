@@ -4,7 +4,7 @@ import ../rules/made
 import ../rules/rounds { Round }
 import ../rules/samples { designed, random_design }
 import ../rules/sketch { Sketch }
-import ../steps { draw, number_in, open_barrel, race_to_the_end, x_at }
+import ../steps { draw, number_in, open_barrel, race_to_the_end, tap_and_race, tap_points, x_at }
 
 with test_tabs
 
@@ -25,10 +25,7 @@ test "the coach names the hours of an impossible stretch, and says why" {
 
 test "the coach explains the first of three impossible stretches, and counts the others" {
   tab = open_barrel()
-  for corner in [(6.5, 9.0), (7.0, 9.0), (7.5, 5.0), (8.0, 6.0), (8.5, 2.0), (9.0, 2.0)] {
-    draw(tab, [corner])
-  }
-
+  tap_points(tab, [(6.5, 9.0), (7.0, 9.0), (7.5, 5.0), (8.0, 6.0), (8.5, 2.0), (9.0, 2.0)])
   expect tab.count(css(".impossible")) == 3
   expect remark(tab)
     == [
@@ -81,8 +78,7 @@ test "a curve that's too steep is told that the tank is wider" {
 
 test "redrawing after the race is practice, and a replay doesn't change the score" {
   tab = open_barrel()
-  draw(tab, [(8.0, 6.0)])
-  race_to_the_end(tab)
+  tap_and_race(tab, [(8.0, 6.0)])
   draw(tab, [(7.0, 10.0), (8.0, 4.0)])
   tab.click("Replay")
   tab.click("Skip")
@@ -107,8 +103,7 @@ test "a double click starts the race and doesn't skip it" {
 
 test "after a race comes the next round" {
   tab = open_barrel()
-  draw(tab, [(8.0, 6.0)])
-  race_to_the_end(tab)
+  tap_and_race(tab, [(8.0, 6.0)])
   tab.click("Next round")
   expect tab.address().starts_with("/?round=6&") and tab.count(css(".points")) == 0
 }
@@ -116,8 +111,7 @@ test "after a race comes the next round" {
 test "in a hollow tower, the lesson is about the ring of water" {
   // This tower's shaft is widest at the brim, so its level starts far faster than a straight line.
   tab = open_tab("/?round=7&tower=2")
-  draw(tab, [(8.0, 6.0)])
-  race_to_the_end(tab)
+  tap_and_race(tab, [(8.0, 6.0)])
   expect remark(tab).contains("from 6:00 to 6:20. The ring of water is thinner")
 }
 
@@ -144,8 +138,7 @@ test "the lesson says which way the tank differs from the sketch" {
 
 test "one Smooth mends a flat step late in the morning" {
   tab = open_barrel()
-  draw(tab, [(9.0 + 20.0 / 60.0, 2.0)])
-  draw(tab, [(9.0 + 25.0 / 60.0, 2.0)])
+  tap_points(tab, [(9.0 + 20.0 / 60.0, 2.0), (9.0 + 25.0 / 60.0, 2.0)])
   expect remark(tab).starts_with("Impossible from 9:20 to 9:25.")
   tab.click("Smooth")
   expect remark(tab).starts_with("Some tower drains") and tab.count(css(".impossible")) == 0
@@ -159,8 +152,7 @@ test "the lesson gives the tower's own rush" {
   )
 
   tab = open_tab(address)
-  draw(tab, [(8.0, 6.0)])
-  race_to_the_end(tab)
+  tap_and_race(tab, [(8.0, 6.0)])
   expect remark(tab)
     .starts_with("The level fell {fall} m, and yours fell 1.00 m, from 7:00 to 7:20.")
   expect remark(tab).ends_with(
@@ -168,15 +160,9 @@ test "the lesson gives the tower's own rush" {
   )
 }
 
-fn tap_and_race(address: Str, taps: [(F64, F64)]) -> BrowserTab {
-  tab = open_tab(address)
-  for corner in taps { draw(tab, [corner]) }
-  race_to_the_end(tab)
-  tab
-}
-
 test "a neck that's missed during the rush is named beside it" {
-  tab = tap_and_race("/?wall=3,3,3,1,3,3,3&rush=7:00-9:00x2", [(7.0, 10.0), (9.0, 2.0)])
+  tab = open_tab("/?wall=3,3,3,1,3,3,3&rush=7:00-9:00x2")
+  tap_and_race(tab, [(7.0, 10.0), (9.0, 2.0)])
   expect tab.texts(css(".points")) == ["69"]
   expect remark(tab).contains(
     "from 7:40 to 8:00. The rush was draining it twice as fast. The tank is narrower there than"
@@ -184,7 +170,8 @@ test "a neck that's missed during the rush is named beside it" {
 }
 
 test "in a rush, levels that were at different heights are named beside it" {
-  tab = tap_and_race("/?round=8&tower=2", [(7.0, 6.0), (8.0, 2.0)])
+  tab = open_tab("/?round=8&tower=2")
+  tap_and_race(tab, [(7.0, 6.0), (8.0, 2.0)])
   expect tab.texts(css(".points")) == ["0"]
   expect remark(tab)
     == [
@@ -207,7 +194,8 @@ test "the tank is called wider only if it holds more at the heights that its lev
     ([(7.0, 6.0), (8.0, 2.0)], "33", "2.00", "The tank is wider there than you drew it."),
   )
 
-  tab = tap_and_race("/?round=1&tower=9", taps)
+  tab = open_tab("/?round=1&tower=9")
+  tap_and_race(tab, taps)
   expect tab.texts(css(".points")) == [points]
   expect remark(tab)
     .starts_with("The level fell 0.81 m, and yours fell {fall} m, from 6:40 to 7:00. {reason}")

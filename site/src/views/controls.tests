@@ -1,5 +1,5 @@
 import test_tabs { BoundingBox, BrowserTab, becomes_true, css, open_tab, wait }
-import ../steps { draw, hourly_levels, scores }
+import ../steps { draw, hourly_levels, race_to_the_end, scores }
 
 with test_tabs
 
@@ -34,8 +34,7 @@ test "nothing that leaves the tower comes where Skip was, in any window" {
   tab = open_tab("/?round={round}&tower=3")
   draw(tab, [(8.0, 4.0)])
   if each(false, true) { draw(tab, [(9.0, 6.0)]) }
-  tab.click("Race!")
-  tab.click("Skip")
+  race_to_the_end(tab)
   for (width, height) in [
     (320, 568), (390, 800), (600, 900), (760, 500), (770, 900), (900, 700), (1280, 800),
     (1920, 1080),

@@ -1,5 +1,7 @@
-import test_tabs { css, open_blank_tab, open_tab }
-import ../steps { draw, open_barrel, race_to_the_end, switch_unit }
+import test_tabs { css, open_tab }
+import ../steps {
+  draw, open_barrel, open_on_touch_screen, race_to_the_end, switch_unit, tap_and_race,
+}
 
 test "the numbers are offered only after the race, and give every twenty minutes" with test_tabs {
   tab = open_barrel()
@@ -24,8 +26,7 @@ test "the numbers are offered only after the race, and give every twenty minutes
 test "going Back under the numbers doesn't give away an unraced tower's" with test_tabs {
   tab = open_barrel()
   tab.click("New tower")
-  draw(tab, [(8.0, 6.0)])
-  race_to_the_end(tab)
+  tap_and_race(tab, [(8.0, 6.0)])
   tab.click("Numbers")
   tab.back()
   expect tab.address() == "/?round=5&tower=1" and tab.count(css("tbody tr")) == 0
@@ -35,8 +36,7 @@ test "on a small phone, the gallons and their headings fit their columns" with t
   tab = open_tab("/?wall=4,4,4,4,4,4,4&rush=9:40-10:00x5")
   tab.resize(360, 740)
   switch_unit(tab)
-  draw(tab, [(8.0, 6.0)])
-  race_to_the_end(tab)
+  tap_and_race(tab, [(8.0, 6.0)])
   tab.click("Numbers")
   expect tab.texts(css("tbody tr"))[12] == "10:00 159,349 0 0.00 m 0.00 m"
   expect tab.bounding_box(css("table")).width < tab.bounding_box(css("dialog")).width
@@ -51,12 +51,9 @@ test "on a touch screen, no amount is cut off and no level wraps" with test_tabs
     ("/?wall=4,4,4,4,4,4,4&rush=9:40-10:00x5", true, 0, "6:00 0 159,349 12.00 m 12.00 m"),
   )
 
-  tab = open_blank_tab()
-  tab.add_touch_screen()
-  tab.visit(address)
+  tab = open_on_touch_screen(address)
   if is_in_gallons { switch_unit(tab) }
-  draw(tab, [(8.0, 6.0)])
-  race_to_the_end(tab)
+  tap_and_race(tab, [(8.0, 6.0)])
   tab.click("Numbers")
   for width in [390, 320] {
     tab.resize(width, 800)

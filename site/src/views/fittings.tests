@@ -1,5 +1,7 @@
-import test_tabs { BrowserTab, css, open_blank_tab }
-import ../steps { draft_figures, drag_wall, hourly_levels, open_workshop, upright, wall }
+import test_tabs { BrowserTab, css }
+import ../steps {
+  draft_figures, drag_wall, hourly_levels, open_on_touch_screen, open_workshop, upright, wall,
+}
 
 with test_tabs
 
@@ -84,9 +86,7 @@ test "the wall can be curved" {
 }
 
 test "on a phone the fields stand beside the tank, and a finger's slide is one change" {
-  tab = open_blank_tab()
-  tab.add_touch_screen()
-  tab.visit("/?workshop")
+  tab = open_on_touch_screen("/?workshop")
   tab.resize(390, 800)
   chart = tab.bounding_box(css(".true-curve"))
   tab.type("Rush", "Rush ×4")

@@ -1,5 +1,5 @@
 import test_tabs { BrowserTab, css, open_tab }
-import ../steps { chart, hourly_levels, draw, liters, number_in, race_to_the_end, switch_unit }
+import ../steps { chart, hourly_levels, liters, number_in, switch_unit, tap_and_race }
 
 with test_tabs
 
@@ -40,8 +40,7 @@ test "the least tower and the greatest give their own rush, on a desktop and on 
   expect_legible(tab)
   tab.resize(390, 800)
   expect_legible(tab)
-  draw(tab, [(8.0, 6.0)])
-  race_to_the_end(tab)
+  tap_and_race(tab, [(8.0, 6.0)])
   expect hourly_levels(tab, ".traced") == levels
 }
 

@@ -1,7 +1,7 @@
-import test_tabs { BrowserTab, css, open_blank_tab }
+import test_tabs { BrowserTab, css }
 import ../steps {
-  aim_at_wall, draft_figures, drag_wall, handle, hourly_levels, open_workshop, take_handle, upright,
-  wall,
+  aim_at_wall, draft_figures, drag_wall, handle, hourly_levels, open_on_touch_screen, open_workshop,
+  take_handle, upright, wall,
 }
 
 with test_tabs
@@ -71,9 +71,7 @@ test "Undo in mid-drag takes the drag back, and ends it" {
 }
 
 test "on a phone, a finger moves a handle and not the page, with the tank and the curve in view" {
-  tab = open_blank_tab()
-  tab.add_touch_screen()
-  tab.visit("/?workshop")
+  tab = open_on_touch_screen("/?workshop")
   tab.resize(390, 800)
   (before, boxes) = (pictures(tab), tab.bounding_boxes(css(".lathe, .true-curve")))
   expect boxes.all(box => box.y >= 0.0 and box.y + box.height <= 800.0)

@@ -1,29 +1,26 @@
-import test_tabs { BrowserTab, becomes_true, css, open_blank_tab, open_tab, wait }
-import ../steps { draw, open_barrel, race_to_the_end, round_tab, stars }
+import test_tabs { becomes_true, css, open_blank_tab, open_tab, wait }
+import ../steps {
+  draw, open_barrel, race_to_the_end, round_tab, stars, tap_and_race, tap_the_true_curve,
+}
 
 with test_tabs
 
-fn draw_the_answer(tab: BrowserTab) {
-  draw(tab, [(6.0, 12.0), (7.0, 10.0), (8.0, 4.0), (10.0, 0.0)])
-}
-
 test "stars show once the race is over, and a worse race or a reload doesn't take them away" {
   tab = open_barrel()
-  draw_the_answer(tab)
+  tap_the_true_curve(tab)
   tab.click("Race!")
   wait(5s)
   expect stars(tab, 5) == 0
   expect becomes_true(7s, () => stars(tab, 5) == 3)
   tab.reload()
   tab.click("New tower")
-  draw(tab, [(8.0, 6.0)])
-  race_to_the_end(tab)
+  tap_and_race(tab, [(8.0, 6.0)])
   expect [4, 5, 6].map(round => stars(tab, round)) == [0, 3, 0]
 }
 
 test "a race that's cut short counts for its own round and tower" {
   tab = open_barrel()
-  draw_the_answer(tab)
+  tap_the_true_curve(tab)
   tab.click("Race!")
   tab.click(each("Skip", "New tower", round_tab("Oddball")))
   expect [4, 5].map(round => stars(tab, round)) == [0, 3]
@@ -33,7 +30,7 @@ test "neither an impossible curve nor practice earns stars" {
   tab = open_barrel()
   draw(tab, [(7.0, 10.0), (8.0, 4.0), (9.75, 0.5), (10.0, 0.5)])
   race_to_the_end(tab)
-  draw_the_answer(tab)
+  tap_the_true_curve(tab)
   tab.click("Replay")
   tab.click("Skip")
   expect stars(tab, 5) == 0
@@ -41,7 +38,7 @@ test "neither an impossible curve nor practice earns stars" {
 
 test "two windows that race different towers at once keep the better result" {
   (first, second) = (open_barrel(), open_tab("/?round=5&tower=2"))
-  draw_the_answer(first)
+  tap_the_true_curve(first)
   draw(second, [(8.0, 6.0)])
   first.click("Race!")
   second.click("Race!")

@@ -1,5 +1,8 @@
 import test_tabs { BrowserTab, css, open_blank_tab }
-import ../steps { draw, open_barrel, race_to_the_end, switch_unit }
+import ../steps {
+  draw, open_barrel, open_on_touch_screen, race_to_the_end, switch_unit, tap_and_race, tap_points,
+  wind_clock,
+}
 
 with test_tabs
 
@@ -19,8 +22,7 @@ test "a phone shows the towers, the chart, the coach, the score and the buttons 
   tab = open_barrel()
   tab.resize(390, 800)
   scroll_to_the_game(tab)
-  draw(tab, [(7.0, 4.0)])
-  draw(tab, [(8.0, 6.0)])
+  tap_points(tab, [(7.0, 4.0), (8.0, 6.0)])
   expect tab.has_text(css(".coach"), "Impossible from 7:00 to 8:00") and tab.is_visible("Race!")
   expect tab.has_text(css(".yours .sign"), "No tower fits")
   expect_all_in_view(tab, 390, 800)
@@ -32,10 +34,8 @@ test "a phone shows the towers, the chart, the coach, the score and the buttons 
 test "it all stays in view on a phone without another scroll, whatever the page has to say" {
   set_time_limit(120s)
   (width, height) = each((390, 800), (360, 740), (430, 900))
-  tab = open_blank_tab()
-  tab.add_touch_screen()  // This makes the buttons larger.
-  tab.set_storage_full(each(false, true))
-  tab.visit(each("/?round=5&tower=1", "/?round=8&tower=3"))
+  address = each("/?round=5&tower=1", "/?round=8&tower=3")
+  tab = open_on_touch_screen(address, is_storage_full: each(false, true))
   tab.resize(width, height)
   scroll_to_the_game(tab)
   chart = tab.bounding_box(css(".chart"))
@@ -84,10 +84,7 @@ test "the coach's longest lessons fit a small phone, in either unit" {
     ),
   )
 
-  tab = open_blank_tab()
-  tab.add_touch_screen()
-  tab.set_storage_full(true)
-  tab.visit(address)
+  tab = open_on_touch_screen(address, is_storage_full: true)
   tab.resize(360, 740)
   if each(false, true) { switch_unit(tab) }
   scroll_to_the_game(tab)
@@ -101,9 +98,8 @@ test "the largest amounts stay apart under the clock, and switching moves nothin
   set_time_limit(120s)
   tab = open_blank_tab()
   tab.visit("/?wall=4,4,4,4,4,4,4&rush=9:40-10:00x5")
-  draw(tab, [(8.0, 6.0)])
-  race_to_the_end(tab)
-  tab.type("Time of morning", "220")
+  tap_and_race(tab, [(8.0, 6.0)])
+  wind_clock(tab, 220)
   for (width, height) in [(320, 568), (360, 740), (770, 900), (1000, 800), (1280, 800)] {
     tab.resize(width, height)
     tab.scroll_by(css(".coach"), 0.0, -5000.0)

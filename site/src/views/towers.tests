@@ -1,5 +1,8 @@
 import test_tabs { BrowserTab, css, open_tab }
-import ../steps { chart, draw, number_in, open_barrel, points_of, race_to_the_end, y_at }
+import ../steps {
+  chart, draw, number_in, open_barrel, points_of, race_to_the_end, tap_and_race, tap_points,
+  wind_clock, y_at,
+}
 
 with test_tabs
 
@@ -19,13 +22,12 @@ test "the real tower is drawn as wide as its liters need" {
 test "the race builds the tower that the curve describes, and drains it along the curve" {
   // 187.2 m³ leave as the curve falls its first 4 m, and 93.6 m³ as it falls the other 8 m.
   tab = open_barrel()
-  draw(tab, [(7.0, 11.0)])
-  draw(tab, [(8.0, 8.0)])
+  tap_points(tab, [(7.0, 11.0), (8.0, 8.0)])
   expect tab.count(css(".yours .wall")) == 0
   race_to_the_end(tab)
   expect [11.5, 9.0, 4.0].map(meters => radius_at(tab, ".yours .wall", meters)) == [3.9, 3.9, 1.9]
   expect radius_at(tab, ".yours .outline", 4.0) == 2.7
-  tab.type("Time of morning", "90")
+  wind_clock(tab, 90)
   expect number_in(tab, ".yours .water", "y") == y_at(9.5)
   expect tab.texts(css(".reading")) == ["Level 7.00 m Area 23.4 m²", "Level 9.50 m Area 46.8 m²"]
 }
@@ -59,8 +61,7 @@ test "a tower that's too wide for its picture says how wide it is" {
   // At its slowest the curve falls 20 mm in a step, as 3,900 liters leave. That takes 195 m², which
   // is 15.8 m across.
   tab = open_barrel()
-  draw(tab, [(7.0, 10.0)])
-  race_to_the_end(tab)
+  tap_and_race(tab, [(7.0, 10.0)])
   expect tab.count(css(".too-wide")) == 0
   draw(tab, [(7.0, 11.75)])
   expect tab.texts(css(".too-wide")) == ["↔ 16 m wide!"]
@@ -73,15 +74,13 @@ test "a hollow tower's surface is a ring, and the sketched tower has the same sh
   expect tab.texts(css(".real .reading")) == ["Level 12.00 m Area {area.to_fixed(1)} m²"]
   expect radius_at(tab, ".real .shaft", 12.0) == inner.round_to(1)
   expect radius_at(tab, ".real .wall", 12.0) == outer.round_to(1)
-  draw(tab, [(8.0, 5.0)])
-  race_to_the_end(tab)
+  tap_and_race(tab, [(8.0, 5.0)])
   expect points_of(tab, ".yours .shaft") == points_of(tab, ".real .shaft")
 }
 
 test "the site says that no tower fits just when the curve is marked impossible, in every phase" {
   tab = open_barrel()
-  draw(tab, [(7.0, 6.0)])
-  draw(tab, [(8.0, each(4.0, 6.0, 8.0))])
+  tap_points(tab, [(7.0, 6.0), (8.0, each(4.0, 6.0, 8.0))])
   for step in ["Undo", "Redo", "Race!", "Skip", "Clear", "Undo", "Replay", "New tower", "Help"] {
     is_marked = tab.count(css(".impossible")) > 0
     expect (tab.count(css(".sign"), showing: "No tower fits") == 1) == is_marked

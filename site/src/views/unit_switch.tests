@@ -1,14 +1,10 @@
-import test_tabs { BrowserTab, css, open_blank_tab, open_tab, wait }
+import test_tabs { BrowserTab, css, open_tab, wait }
 import ../steps {
-  drag_wall, draw, hourly_levels, liters, open_barrel, open_workshop, race_to_the_end, scores,
-  switch_unit, upright, wall,
+  drag_wall, draw, hourly_levels, ledger, liters, open_barrel, open_on_touch_screen, open_workshop,
+  scores, switch_unit, tap_and_race, upright, wall, wind_clock,
 }
 
 with test_tabs
-
-fn ledger(tab: BrowserTab) -> List<Text> { tab.texts(css(".clock, .amount b")) }
-
-fn wind_to(tab: BrowserTab, minute: Int) { tab.type("Time of morning", "{minute}") }
 
 test "the switch writes a tower's water in gallons, and leaves its lengths and its address" {
   tab = open_barrel()
@@ -32,7 +28,7 @@ test "a race runs on through a switch, and the clock stays where it was wound" {
   expect clock != "6:00" and ledger(tab)[0] == clock and tab.is_visible("Skip")
   wait(7s)
   expect scores(tab) == ["39"] and ledger(tab) == ["10:00", "74,180 gal", "0 gal", "74,180 gal"]
-  wind_to(tab, 120)
+  wind_clock(tab, 120)
   expect ledger(tab) == ["8:00", "49,453 gal", "24,727 gal", "74,180 gal"]
 
   tab.click("Numbers")
@@ -64,13 +60,12 @@ test "a made tower drains to its last gallon" {
   tab = open_tab("/?wall=2,2,2,2,2,2,2&rush=7:00-7:20x5")
   switch_unit(tab)
   expect liters(tab) == "39,816 gal"
-  draw(tab, [(8.0, 6.0)])
-  race_to_the_end(tab)
+  tap_and_race(tab, [(8.0, 6.0)])
   expect scores(tab) == ["42"]
   expect tab.texts(css(".coach"))[0].ends_with("Redraw that part, and watch your tower change.")
-  wind_to(tab, 120)
+  wind_clock(tab, 120)
   expect ledger(tab) == ["8:00", "24,885 gal", "14,931 gal", "39,816 gal"]
-  wind_to(tab, 240)
+  wind_clock(tab, 240)
   expect ledger(tab) == ["10:00", "39,816 gal", "0 gal", "39,816 gal"]
 }
 
@@ -114,9 +109,7 @@ test "a link that opens no tower has no switch" {
 
 test "a finger works the switch, which covers nothing and adds no row to a phone's tools" {
   set_time_limit(120s)
-  tab = open_blank_tab()
-  tab.add_touch_screen()
-  tab.visit(each("/?round=5&tower=1", "/?workshop"))
+  tab = open_on_touch_screen(each("/?round=5&tower=1", "/?workshop"))
   for width in [360, 390, 760, 770, 940, 950, 1280] {
     tab.resize(width, 740)
     box = tab.bounding_box(css(".unit-switch"))
