@@ -90,14 +90,6 @@ test "a phone shows all of the page's width, with the race button in reach" {
   expect not tab.overflows_horizontally(css("html"))
 }
 
-test "the last round offers another tower" {
-  tab = open_tab("/?round=8&tower=3")
-  tap_and_race(tab, [(8.0, 4.0)])
-  tab.click("Play again")
-  expect tab.address().starts_with("/?round=8&") and tab.address() != "/?round=8&tower=3"
-  expect tab.is_disabled("Race!")
-}
-
 test "random clicks and keys break nothing" {
   set_time_limit(120s)
   tab = open_barrel()

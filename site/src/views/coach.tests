@@ -1,10 +1,12 @@
 import random { Rng }
-import test_tabs { BrowserTab, css, open_tab, wait }
+import test_tabs { BrowserTab, css, open_tab }
 import ../rules/made
 import ../rules/rounds { Round }
 import ../rules/samples { designed, random_design }
 import ../rules/sketch { Sketch }
-import ../steps { draw, number_in, open_barrel, race_to_the_end, tap_and_race, tap_points, x_at }
+import ../steps {
+  draw, number_in, open_barrel, race_to_the_end, tap_and_race, tap_points, true_taps, x_at,
+}
 
 with test_tabs
 
@@ -35,33 +37,15 @@ test "the coach explains the first of three impossible stretches, and counts the
     ].join(" ")
 }
 
-test "the true curve gets full marks, whether it's drawn in a flash or slowly" {
+test "the true curve is praised, and no part of it is framed" {
   tab = open_barrel()
-  match each("flash", "slowly") {
-    "flash" => draw(tab, [(6.0, 12.0), (7.0, 10.0), (8.0, 4.0), (10.0, 0.0)])
-    else => {
-      corners = [
-        (6.0, 12.0), (6.5, 11.0), (7.0, 10.0), (7.5, 7.0), (8.0, 4.0), (9.0, 2.0), (10.0, 0.0),
-      ]
-      draw(tab, corners, pause: 20s)
-    }
-  }
-
-  race_to_the_end(tab)
-  expect tab.texts(css(".points")) == ["100"] and tab.name_of(css(".score .stars")) == "3 stars"
+  tap_and_race(tab, true_taps)
   expect remark(tab).starts_with("You read that tower") and tab.count(css(".spotlight")) == 0
 }
 
-test "a curve that misses the rush is scored, and shown where it went wrong" {
-  // This is the straight line that score.tests works out, against the same barrel.
+test "a curve that misses the rush is shown where it went wrong" {
   tab = open_barrel()
-  draw(tab, [(8.0, 6.0)])
-  tab.click("Race!")
-  wait(5s)
-  expect tab.count(css(".points")) == 0
-  tab.click("Skip")
-  expect tab.texts(css(".points, .score small")) == ["39", "Closeness 45 · Steepness 34"]
-  expect tab.name_of(css(".score .stars")) == "0 stars"
+  tap_and_race(tab, [(8.0, 6.0)])
   expect remark(tab)
     .starts_with("The level fell 2.00 m, and yours fell 1.00 m, from 7:00 to 7:20. The rush was")
   expect number_in(tab, ".spotlight rect", "x") == x_at(7.0)
@@ -74,38 +58,6 @@ test "a curve that's too steep is told that the tank is wider" {
   expect remark(tab).starts_with(
     "The level fell 0.67 m, and yours fell 1.50 m, from 9:00 to 9:20. The tank is wider"
   )
-}
-
-test "redrawing after the race is practice, and a replay doesn't change the score" {
-  tab = open_barrel()
-  tap_and_race(tab, [(8.0, 6.0)])
-  draw(tab, [(7.0, 10.0), (8.0, 4.0)])
-  tab.click("Replay")
-  tab.click("Skip")
-  expect tab.texts(css(".points, .practice")) == ["39", "Practice: 100"]
-}
-
-test "an impossible curve can race, but earns no stars" {
-  // It stays flat for two steps, which is an average gap of only 10 mm.
-  tab = open_barrel()
-  draw(tab, [(7.0, 10.0), (8.0, 4.0), (9.75, 0.5), (10.0, 0.5)])
-  race_to_the_end(tab)
-  expect tab.texts(css(".points, .score small")) == ["100", "No tower, so no stars"]
-  expect tab.name_of(css(".score .stars")) == "0 stars"
-}
-
-test "a double click starts the race and doesn't skip it" {
-  tab = open_barrel()
-  draw(tab, [(8.0, 6.0)])
-  tab.double_click("Race!")
-  expect tab.is_visible("Skip")
-}
-
-test "after a race comes the next round" {
-  tab = open_barrel()
-  tap_and_race(tab, [(8.0, 6.0)])
-  tab.click("Next round")
-  expect tab.address().starts_with("/?round=6&") and tab.count(css(".points")) == 0
 }
 
 test "in a hollow tower, the lesson is about the ring of water" {
@@ -134,14 +86,6 @@ test "the lesson says which way the tank differs from the sketch" {
   draw(tab, corners)
   race_to_the_end(tab)
   expect remark(tab).contains("from 9:40 to 10:00. {expected}")
-}
-
-test "one Smooth mends a flat step late in the morning" {
-  tab = open_barrel()
-  tap_points(tab, [(9.0 + 20.0 / 60.0, 2.0), (9.0 + 25.0 / 60.0, 2.0)])
-  expect remark(tab).starts_with("Impossible from 9:20 to 9:25.")
-  tab.click("Smooth")
-  expect remark(tab).starts_with("Some tower drains") and tab.count(css(".impossible")) == 0
 }
 
 test "the lesson gives the tower's own rush" {

@@ -1,5 +1,7 @@
 import test_tabs { BoundingBox, BrowserTab, becomes_true, css, open_tab, wait }
-import ../steps { draw, hourly_levels, race_to_the_end, scores }
+import ../steps {
+  draw, hourly_levels, open_barrel, race_to_the_end, scores, tap_and_race, tap_points,
+}
 
 with test_tabs
 
@@ -8,6 +10,37 @@ fn click_middle(tab: BrowserTab, box: BoundingBox) {
   tab.point_at(css("main"), box.x + box.width / 2.0 - page.x, box.y + box.height / 2.0 - page.y)
   tab.pointer_down()
   tab.pointer_up()
+}
+
+test "one Smooth mends a flat step late in the morning" {
+  tab = open_barrel()
+  tap_points(tab, [(9.0 + 20.0 / 60.0, 2.0), (9.0 + 25.0 / 60.0, 2.0)])
+  expect tab.texts(css(".coach"))[0].starts_with("Impossible from 9:20 to 9:25.")
+  tab.click("Smooth")
+  expect tab.texts(css(".coach"))[0].starts_with("Some tower drains")
+  expect tab.count(css(".impossible")) == 0
+}
+
+test "a double click starts the race and doesn't skip it" {
+  tab = open_barrel()
+  draw(tab, [(8.0, 6.0)])
+  tab.double_click("Race!")
+  expect tab.is_visible("Skip")
+}
+
+test "after a race comes the next round" {
+  tab = open_barrel()
+  tap_and_race(tab, [(8.0, 6.0)])
+  tab.click("Next round")
+  expect tab.address().starts_with("/?round=6&") and tab.count(css(".points")) == 0
+}
+
+test "the last round offers another tower" {
+  tab = open_tab("/?round=8&tower=3")
+  tap_and_race(tab, [(8.0, 4.0)])
+  tab.click("Play again")
+  expect tab.address().starts_with("/?round=8&") and tab.address() != "/?round=8&tower=3"
+  expect tab.is_disabled("Race!")
 }
 
 test "a late click on Skip keeps the tower, and Back returns to it after Play again" {
