@@ -5,7 +5,7 @@ import json
 import unittest
 
 import harness
-from harness import Chart, race, visit, wait_for
+from harness import BARREL, TRUE_TAPS, open_tower, read_pixels, tap_and_race, visit, wait_for
 
 
 def setUpModule():
@@ -16,11 +16,7 @@ def setUpModule():
 
 # How each row of stars looks. Ink is what stands well out from the corner of a star's box, and a
 # solid star has some at its center.
-READ_STARS = """async picture => {
-    const bytes = Uint8Array.from(atob(picture), letter => letter.charCodeAt(0));
-    const bitmap = await createImageBitmap(new Blob([bytes]));
-    const canvas = new OffscreenCanvas(bitmap.width, bitmap.height).getContext('2d');
-    canvas.drawImage(bitmap, 0, 0);
+READ_STARS = """canvas => {
     const look = star => {
         const box = star.getBoundingClientRect();
         const edges = [box.x, box.y + box.height * 0.1, box.width, box.height * 0.8];
@@ -42,11 +38,8 @@ def force_colors(theme):
 
 
 def race_the_barrel(taps):
-    chart = Chart()
-    for corner in taps:
-        chart.tap(corner)
-    race()
-    wait_for("document.querySelector('.score')")
+    open_tower()
+    tap_and_race(taps)
 
 
 def choose_tab(number):
@@ -58,8 +51,7 @@ def choose_tab(number):
 def stars():
     """Each tab's, and then the score's if there's one."""
     browser.evaluate("document.getAnimations().forEach(it => it.cancel())")
-    picture = browser.call("Page.captureScreenshot")["data"]
-    return browser.evaluate(f"({READ_STARS})({json.dumps(picture)})")
+    return read_pixels(READ_STARS)
 
 
 class ContrastTests(unittest.TestCase):
@@ -70,7 +62,7 @@ class ContrastTests(unittest.TestCase):
 
     def test_100_points_show_solid_stars_for_their_own_round_alone(self):
         force_colors("light")
-        race_the_barrel([(7, 10), (8, 4)])
+        race_the_barrel(TRUE_TAPS)
         tabs = ["☆☆☆"] * 4 + ["★★★"] + ["☆☆☆"] * 3
         self.assertEqual(stars(), tabs + ["★★★"])
         choose_tab(1)
@@ -78,7 +70,7 @@ class ContrastTests(unittest.TestCase):
 
     def test_just_the_earned_stars_are_solid_for_any_score_on_any_tab_in_either_theme(self):
         rounds = "drums funnel waist oddball rush busy hollow finale".split()
-        races = [[(8, 6)], [(8, 4)], [(7, 10), (8, 5)], [(7, 10), (8, 4)]]
+        races = [[(8, 6)], [(8, 4)], [(7, 10), (8, 5)], TRUE_TAPS]
         for theme, (count, taps) in itertools.product(["light", "dark"], enumerate(races)):
             with self.subTest(theme=theme, count=count):
                 force_colors(theme)
@@ -88,7 +80,7 @@ class ContrastTests(unittest.TestCase):
                 counts = [(count + i) % 4 for i in range(8)]
                 best = {name: [0, 50, 65, 80][n] for name, n in zip(rounds, counts)}
                 browser.evaluate(f"localStorage.progress = JSON.stringify({json.dumps({'best': best})})")
-                visit("/?round=5&tower=1")
+                visit(BARREL)
                 tabs = ["★" * n + "☆" * (3 - n) for n in counts]
                 self.assertEqual(stars(), tabs + [tabs[4]])
                 for other in [2, 9]:

@@ -3,7 +3,7 @@
 import unittest
 
 import harness
-from harness import Chart, click, wait_for
+from harness import BARREL, click, visit, wait_for
 
 
 def setUpModule():
@@ -24,16 +24,14 @@ def copy_with_the_clipboard_refused():
 
 class CopyLinkTests(unittest.TestCase):
     def test_a_tower_points_to_its_address(self):
-        Chart()
+        visit(BARREL)
         self.assertEqual(
             copy_with_the_clipboard_refused(),
             "This browser wouldn't copy it. The page's address is the link.",
         )
 
     def test_the_workshop_points_to_play_it(self):
-        Chart()
-        browser.evaluate("document.querySelector('[role=tab]:last-child').click()")
-        wait_for("document.querySelector('.handle')")
+        visit("/?workshop")
         self.assertEqual(
             copy_with_the_clipboard_refused(),
             "This browser wouldn't copy it. Press Play it, and the page's address is the link.",

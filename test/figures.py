@@ -4,7 +4,7 @@ import itertools
 import unittest
 
 import harness
-from harness import Chart, click, race, switch_unit, wait_for
+from harness import BARREL, click, open_tower, read_at_next_frame, switch_unit, tap_and_race, wait_for
 
 
 def setUpModule():
@@ -13,7 +13,7 @@ def setUpModule():
 
 
 # For each cell of each row: where its text lies, and the room that its cell and the dialog leave.
-MEASURE_ROWS = """new Promise(requestAnimationFrame).then(() =>
+MEASURE_ROWS = """
     [...document.querySelectorAll('dialog tr')].map(row => [...row.cells].map(cell => {
         const range = document.createRange();
         range.selectNodeContents(cell);
@@ -27,12 +27,12 @@ MEASURE_ROWS = """new Promise(requestAnimationFrame).then(() =>
             from: Math.max(0, ...frames.map(start)),
             until: Math.min(innerWidth, ...frames.map(frame => start(frame) + frame.clientWidth)),
         };
-    })))"""
+    }))"""
 
 # The smallest tower, the barrel, and the largest, whose amounts have six digits in gallons too.
 ADDRESSES = [
     "/?wall=1,1,1,1,1,1,1&shaft=0.7,0.7",
-    "/?round=5&tower=1",
+    BARREL,
     "/?wall=4,4,4,4,4,4,4&rush=9:40-10:00x5",
 ]
 
@@ -50,7 +50,7 @@ def set_device(width, height, is_touch):
 
 class FiguresTests(unittest.TestCase):
     def assert_legible(self):
-        headings, *rows = browser.evaluate(MEASURE_ROWS)
+        headings, *rows = read_at_next_frame(MEASURE_ROWS)
         self.assertEqual(len(rows), 13)
         for row in [headings, *rows]:
             for cell in row:
@@ -65,8 +65,8 @@ class FiguresTests(unittest.TestCase):
     def test_every_figure_is_whole_on_one_line_and_clear_of_its_neighbors(self):
         for address, unit in itertools.product(ADDRESSES, ["liters", "gallons"]):
             set_device(1280, 900, False)
-            Chart(address).tap((8, 6))
-            race()
+            open_tower(address)
+            tap_and_race([(8, 6)])
             if unit == "gallons":
                 switch_unit()
             click("Numbers")

@@ -1,4 +1,4 @@
-"""What the scripts share: the built site, and a real Chromium to open it in."""
+"""What the scripts share: the built site, a real Chromium to open it in, and the steps to take there."""
 import fcntl
 import functools
 import http.server
@@ -11,6 +11,11 @@ import tempfile
 import threading
 import time
 import unittest
+
+BARREL = "/?round=5&tower=1"
+
+# These give the barrel's true curve.
+TRUE_TAPS = [(7, 10), (8, 4)]
 
 
 class QuietHandler(http.server.SimpleHTTPRequestHandler):
@@ -90,11 +95,53 @@ def start():
     return browser
 
 
-def wait_for(condition):
+def wait_for(code):
+    """Waits until this JavaScript gives a true value."""
     deadline = time.monotonic() + 20
-    while not browser.evaluate(f"Boolean({condition})"):
-        assert time.monotonic() < deadline, f"{condition} never came true"
+    while not browser.evaluate(f"Boolean({code})"):
+        assert time.monotonic() < deadline, f"{code} never came true"
         time.sleep(0.02)
+
+
+def read_at_next_frame(code):
+    """What this JavaScript gives once the page has drawn all that it's been told."""
+    return browser.evaluate(f"new Promise(requestAnimationFrame).then(() => {code})")
+
+
+def read_pixels(function):
+    """What this JavaScript function gives for a canvas that holds a picture of the window."""
+    picture = browser.call("Page.captureScreenshot")["data"]
+    return browser.evaluate(f"""(async () => {{
+        const bytes = Uint8Array.from(atob({json.dumps(picture)}), letter => letter.charCodeAt(0));
+        const bitmap = await createImageBitmap(new Blob([bytes]));
+        const canvas = new OffscreenCanvas(bitmap.width, bitmap.height).getContext('2d');
+        canvas.drawImage(bitmap, 0, 0);
+        return ({function})(canvas);
+    }})()""")
+
+
+def box_of(selector):
+    return browser.evaluate(f"document.querySelector({json.dumps(selector)}).getBoundingClientRect().toJSON()")
+
+
+def visit(address):
+    """Opens a page, and waits until it's drawn.
+
+    The page that's left is marked with `window.isLeft`. So a script can tell when Back has brought
+    out that very page, and hasn't loaded it afresh.
+    """
+    browser.evaluate("window.isLeft = true")
+    browser.call("Page.navigate", url=site + address)
+    wait_for("!window.isLeft && document.querySelector('main')")
+
+
+def visit_with_nothing_saved(address):
+    browser.call("Storage.clearDataForOrigin", origin=site, storageTypes="local_storage")
+    visit(address)
+
+
+def back():
+    browser.evaluate("history.back()")
 
 
 def click(label):
@@ -110,12 +157,18 @@ def switch_unit():
 def race():
     click("Race!")
     click("Skip")
+    wait_for("document.querySelector('.score')")
 
 
-def visit(address):
-    browser.evaluate("window.isLeft = true")
-    browser.call("Page.navigate", url=site + address)
-    wait_for("!window.isLeft && document.querySelector('.chart')")
+def start_over():
+    click("Start over")
+    click("Forget it all")
+    wait_for("!document.querySelector('dialog')")
+
+
+# The keys that fill the storage are 0, 1, 2 and so on. None of the page's own is a number, and
+# these are so short that they leave no room for any.
+FILLER_KEYS = r"Object.keys(localStorage).filter(key => /^\d+$/.test(key))"
 
 
 def fill_storage():
@@ -124,60 +177,82 @@ def fill_storage():
             try { localStorage[count++] = 'x'.repeat(size) } catch { size >>= 1 }""")
 
 
-class Chart:
-    """The chart of a page that has just been opened, with nothing saved.
+def make_room():
+    browser.evaluate(f"{FILLER_KEYS}.forEach(key => delete localStorage[key])")
 
-    A corner is an hour and a level in meters.
-    """
 
-    def __init__(self, address="/?round=5&tower=1"):
-        browser.evaluate("document.querySelector('.chart')?.remove()")
-        browser.call("Storage.clearDataForOrigin", origin=site, storageTypes="local_storage")
-        browser.call("Page.navigate", url=site + address)
-        measure = "document.querySelector('.chart')?.getBoundingClientRect().toJSON()"
-        while not (box := browser.evaluate(measure)):
-            time.sleep(0.02)
-        self.box = box
+def wait_for_room():
+    """Another window's `make_room` takes a moment to reach this one."""
+    wait_for(f"{FILLER_KEYS}.length == 0")
 
-    def mouse(self, action, corner, deliver, is_held=True):
-        hour, meters = corner
-        scale = self.box["width"] / 640
-        deliver(
+
+class Surface:
+    """Something that the mouse works on. A subclass says where its points are in the window."""
+
+    def pixel_of(self, point):
+        raise NotImplementedError
+
+    def mouse(self, action, point, is_held, waits=True):
+        x, y = self.pixel_of(point)
+        (browser.call if waits else browser.send)(
             "Input.dispatchMouseEvent",
             type=f"mouse{action}",
-            x=self.box["x"] + (44 + (hour - 6) * 144) * scale,
-            y=self.box["y"] + (440 - meters * 32) * scale,
+            x=x,
+            y=y,
             button="none" if action == "Moved" and not is_held else "left",
             buttons=1 if is_held else 0,
         )
 
-    def press(self, corner):
-        self.mouse("Pressed", corner, browser.call)
+    def press(self, point):
+        self.mouse("Pressed", point, is_held=True)
 
-    def release(self, corner):
-        self.mouse("Released", corner, browser.call, is_held=False)
+    def release(self, point):
+        self.mouse("Released", point, is_held=False)
 
-    def tap(self, corner):
-        self.press(corner)
-        self.release(corner)
+    def tap(self, points):
+        for point in points:
+            self.press(point)
+            self.release(point)
 
-    def hover(self, corners):
-        for corner in corners:
-            self.mouse("Moved", corner, browser.call, is_held=False)
+    def hover(self, points):
+        for point in points:
+            self.mouse("Moved", point, is_held=False)
 
-    def drag_slowly(self, corners):
-        for corner in corners:
-            self.mouse("Moved", corner, browser.call)
+    def drag_slowly(self, points):
+        for point in points:
+            self.mouse("Moved", point, is_held=True)
 
-    def drag_quickly(self, corners):
+    def drag_quickly(self, points):
         """The page is kept busy, so the browser gathers these moves into one or two events."""
         browser.send("Runtime.evaluate", expression="for (t = Date.now(); Date.now() < t + 100; );")
-        for corner in corners[:-1]:
-            self.mouse("Moved", corner, browser.send)
-        self.drag_slowly(corners[-1:])
+        for point in points[:-1]:
+            self.mouse("Moved", point, is_held=True, waits=False)
+        self.drag_slowly(points[-1:])
+
+
+class Chart(Surface):
+    """The chart of the page that's showing. A point is an hour and a level in meters."""
+
+    def __init__(self):
+        self.box = box_of(".chart")
+
+    def pixel_of(self, point):
+        hour, meters = point
+        scale = self.box["width"] / 640
+        return self.box["x"] + (44 + (hour - 6) * 144) * scale, self.box["y"] + (440 - meters * 32) * scale
 
     def levels(self):
         """The sketch's level at every five minutes, to a tenth of a meter."""
-        points = browser.evaluate("""new Promise(requestAnimationFrame).then(() =>
-            document.querySelector('.sketched')?.getAttribute('points'))""")
+        points = read_at_next_frame("document.querySelector('.sketched')?.getAttribute('points')")
         return [round((440 - float(point.split(",")[1])) / 32, 1) for point in points.split()]
+
+
+def open_tower(address=BARREL):
+    """Opens a tower with nothing saved, and returns its chart."""
+    visit_with_nothing_saved(address)
+    return Chart()
+
+
+def tap_and_race(points):
+    Chart().tap(points)
+    race()

@@ -1,23 +1,17 @@
 #!/usr/bin/env python3
 """Looks at the pixels of the real tower's dashed outline, which a page test can't."""
-import json
 import unittest
 
 import harness
-from harness import Chart
+from harness import BARREL, open_tower, read_pixels, tap_and_race
 
 
 def setUpModule():
-    global browser
-    browser = harness.start()
+    harness.start()
 
 
 # Whether the picture is the real tower's blue, at each unit of length along the outline.
-READ_OUTLINE = """async picture => {
-    const bytes = Uint8Array.from(atob(picture), letter => letter.charCodeAt(0));
-    const bitmap = await createImageBitmap(new Blob([bytes]));
-    const canvas = new OffscreenCanvas(bitmap.width, bitmap.height).getContext('2d');
-    canvas.drawImage(bitmap, 0, 0);
+READ_OUTLINE = """canvas => {
     const outline = document.querySelector('.outline');
     return Array.from({length: outline.getTotalLength()}, (_, along) => {
         const {x, y} = outline.getPointAtLength(along).matrixTransform(outline.getScreenCTM());
@@ -29,14 +23,9 @@ READ_OUTLINE = """async picture => {
 
 class OutlineTests(unittest.TestCase):
     def assert_dashed_all_round(self, address):
-        chart = Chart(address)
-        chart.press((8, 6))
-        chart.release((8, 6))
-        for _ in ["Race!", "Skip"]:
-            browser.evaluate("document.querySelector('.race').click()")
-            chart.levels()
-        picture = browser.call("Page.captureScreenshot")["data"]
-        is_blue = browser.evaluate(f"({READ_OUTLINE})({json.dumps(picture)})")
+        open_tower(address)
+        tap_and_race([(8, 6)])
+        is_blue = read_pixels(READ_OUTLINE)
 
         # A dash and its gap are 11 long, so each of these stretches has four of both.
         self.assertGreater(len(is_blue), 800)
@@ -44,7 +33,7 @@ class OutlineTests(unittest.TestCase):
             self.assertTrue(12 <= sum(is_blue[start : start + 44]) <= 36, f"{start} along")
 
     def test_the_barrel_is_dashed_on_its_upright_sides(self):
-        self.assert_dashed_all_round("/?round=5&tower=1")
+        self.assert_dashed_all_round(BARREL)
 
     def test_towers_of_every_round_are_dashed_all_round(self):
         for round_number in range(1, 9):

@@ -8,7 +8,7 @@ import random
 import unittest
 
 import harness
-from harness import Chart
+from harness import open_tower
 
 
 def setUpModule():
@@ -24,14 +24,14 @@ def random_stroke(rng):
 
 class PointerTests(unittest.TestCase):
     def test_a_quick_stroke_keeps_its_bends(self):
-        chart = Chart()
+        chart = open_tower()
         chart.press((6, 12))
         chart.drag_quickly([(6.5, 11), (7, 10), (7.5, 7), (8, 4), (9, 2), (10, 0)])
         chart.release((10, 0))
         self.assertEqual(chart.levels()[::12], [12, 10, 4, 2, 0])
 
     def test_a_browser_that_lists_no_gathered_moves_can_still_draw(self):
-        chart = Chart()
+        chart = open_tower()
         browser.evaluate("delete PointerEvent.prototype.getCoalescedEvents")
         chart.press((6, 12))
         chart.drag_slowly([(7, 10), (8, 4)])
@@ -41,7 +41,7 @@ class PointerTests(unittest.TestCase):
     def test_a_stroke_passes_through_its_corners_however_they_are_reported(self):
         for seed in range(12):
             with self.subTest(seed=seed):
-                rng, chart = random.Random(seed), Chart()
+                rng, chart = random.Random(seed), open_tower()
                 corners = random_stroke(rng)
                 chart.press(corners[0])
 
@@ -55,13 +55,13 @@ class PointerTests(unittest.TestCase):
                 self.assertEqual(chart.levels()[:48:4], [meters for _, meters in corners])
 
     def test_a_click_whose_release_goes_to_a_menu_leaves_just_its_point(self):
-        chart = Chart()
+        chart = open_tower()
         chart.press((8, 4))
         chart.hover([(8.5, 11), (9.5, 11)])
         self.assertEqual(chart.levels()[::12], [12, 8, 4, 2, 0])
 
     def test_a_stroke_ends_when_the_window_loses_the_focus(self):
-        chart = Chart()
+        chart = open_tower()
         chart.press((6, 12))
         chart.drag_slowly([(8, 4)])
         browser.evaluate("window.dispatchEvent(new Event('blur'))")
@@ -71,7 +71,7 @@ class PointerTests(unittest.TestCase):
 
     def test_a_lost_release_changes_neither_its_stroke_nor_the_next(self):
         def sketch(seed, is_release_heard):
-            rng, chart = random.Random(seed), Chart()
+            rng, chart = random.Random(seed), open_tower()
             for _ in range(2):
                 corners = random_stroke(rng)[rng.randrange(1, 11) :][: rng.randint(1, 6)]
                 chart.hover(corners[:1])

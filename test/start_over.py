@@ -4,9 +4,11 @@ import itertools
 import unittest
 
 import harness
-from harness import Chart, click, fill_storage, race, switch_unit, visit, wait_for
+from harness import (
+    BARREL, TRUE_TAPS, back, fill_storage, make_room, open_tower, start_over, switch_unit, tap_and_race,
+    visit, wait_for, wait_for_room,
+)
 
-BARREL = "/?round=5&tower=1"
 MADE_BARREL = "/?wall=3,3,3,3,3,3,3&rush=7:00-8:00x3"
 IS_BLANK = "document.querySelector('.chart') && !document.querySelector('.sketched, .traced, .earned')"
 SAVED_WORK = """Object.keys(localStorage).filter(key =>
@@ -17,16 +19,6 @@ def setUpModule():
     global browser, first, second
     browser = harness.start()
     first, second = browser.session, browser.open_window()
-
-
-def make_room():
-    browser.evaluate("Object.keys(localStorage).filter(key => key >= 0).forEach(key => delete localStorage[key])")
-
-
-def start_over():
-    click("Start over")
-    click("Forget it all")
-    wait_for("!document.querySelector('dialog')")
 
 
 def leave(how):
@@ -40,7 +32,7 @@ def come_back(how):
     if how == "frozen":
         browser.call("Page.setWebLifecycleState", state="active")
     if how == "behind Back":
-        browser.evaluate("history.back()")
+        back()
         wait_for("!location.search.includes('round=2')")
 
 
@@ -49,16 +41,14 @@ class StartOverTests(unittest.TestCase):
         browser.session = second
         browser.call("Page.navigate", url="about:blank")
         browser.session = first
-        chart = Chart()
+        open_tower()
         if is_full_from_the_start:
             browser.evaluate("localStorage.clear()")
         fill_storage()
 
         browser.session = second
         visit(address)
-        chart.tap((7, 10))
-        chart.tap((8, 4))
-        race()
+        tap_and_race(TRUE_TAPS)
         wait_for("document.querySelector('.earned') && document.querySelector('.save-notice')")
         leave(how)
 
@@ -72,7 +62,7 @@ class StartOverTests(unittest.TestCase):
         browser.session = second
         come_back(how)
         wait_for(IS_BLANK)
-        wait_for("!localStorage[0]")
+        wait_for_room()
         switch_unit()
         wait_for("localStorage.unit == 'gallons'")
         self.assertEqual(browser.evaluate(SAVED_WORK), [])
@@ -85,8 +75,8 @@ class StartOverTests(unittest.TestCase):
 
     def test_a_message_may_come_before_the_erasing(self):
         browser.session = first
-        Chart().tap((8, 6))
-        race()
+        open_tower()
+        tap_and_race([(8, 6)])
         browser.session = second
         visit(BARREL)
         wait_for("document.querySelector('.traced')")
