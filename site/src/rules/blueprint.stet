@@ -10,11 +10,11 @@ const layer_count = tank.height / layer_thickness
 const rush_factor = 3
 
 // The wall's radius at some height, both in meters.
-pub data Knot { height: F64, radius: F64 }
+pub data WallPoint { height: F64, radius: F64 }
 
-// The knots run from the floor up to the brim, and the wall is straight or curved between them.
+// The wall's points run from the floor up to the brim, and it's straight or curved between them.
 pub data Blueprint {
-  knots: List<Knot>,
+  wall: List<WallPoint>,
   is_curved: Bool = false,
   shaft: Shaft = Shaft {},
   rush_time: (Second, Second)? = none,
@@ -32,8 +32,8 @@ fn Blueprint.water_area(self, layer: Int) -> F64 {
 }
 
 fn Blueprint.radius_at(self, height: F64) -> F64 {
-  index = @knots.find_where(knot => knot.height > height) else panic("the last knot is the brim")
-  (below, above) = (@knots[index - 1], @knots[index])
+  index = @wall.find_where(point => point.height > height) else panic("the last point is the brim")
+  (below, above) = (@wall[index - 1], @wall[index])
   share = (height - below.height) / (above.height - below.height)
   eased = if @is_curved { share * share * (3.0 - 2.0 * share) } else { share }
   below.radius + (above.radius - below.radius) * eased

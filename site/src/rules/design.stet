@@ -1,7 +1,7 @@
 // A design is a tower that someone has made. Its radii are in tenths of a meter.
-import ./morning { Second }
+import ./morning { Second, clock_text }
 
-// The wall is given at seven heights, which are counted from the floor.
+// The wall is given at seven heights, its knots, which are counted from the floor.
 pub const top_knot = 6
 pub const knot_spacing = 2000
 pub type Knot = Int where 0 <= it <= top_knot
@@ -10,20 +10,24 @@ pub const narrowest = 10
 pub const widest = 40
 pub type Radius = Int where narrowest <= it <= widest
 
+pub fn meters(tenths: Int) -> F64 { F64(tenths) / 10.0 }
+
 const clearance = 3
 pub const widest_shaft = widest - clearance
 pub type ShaftRadius = Int where 0 <= it <= widest_shaft
 
-// The shaft's radii. Two zeros mean that there's none.
-pub data Bore { floor: ShaftRadius = 0, brim: ShaftRadius = 0 }
+// A design's shaft, by its radii in tenths. Two zeros mean that there's none.
+pub data DesignShaft { floor: ShaftRadius = 0, brim: ShaftRadius = 0 }
 
 // The shaft's radius at a knot's height, which is a whole number only in sixtieths of a meter.
-pub fn Bore.sixtieths_at(self, knot: Knot) -> Int { @floor * (top_knot - knot) + @brim * knot }
+pub fn DesignShaft.sixtieths_at(self, knot: Knot) -> Int {
+  @floor * (top_knot - knot) + @brim * knot
+}
 
 // The wall's least radius that leaves room round the shaft.
-fn Bore.needs(self, knot: Knot) -> Int { @sixtieths_at(knot).ceil_div(6) + clearance }
+fn DesignShaft.needs(self, knot: Knot) -> Int { @sixtieths_at(knot).ceil_div(6) + clearance }
 
-fn Bore.fits_in(self, wall: [Radius]) -> Bool {
+fn DesignShaft.fits_in(self, wall: [Radius]) -> Bool {
   require wall.size == top_knot + 1
 
   every knot in 0..=top_knot { wall[knot] >= @needs(knot) }
@@ -33,27 +37,30 @@ fn Bore.fits_in(self, wall: [Radius]) -> Bool {
 pub const last_tick = 12
 pub type Tick = Int where 0 <= it <= last_tick
 
-pub fn time_of(tick: Tick) -> Second { tick * 20 * 60 }
+pub fn tick_time(tick: Tick) -> Second { tick * 20 * 60 }
+
+pub fn tick_text(tick: Tick) -> Text { clock_text(tick_time(tick)) }
 
 pub const longest_rush = 6
 pub type Factor = Int where 2 <= it <= 5
 
-// A rush, in which the town draws `factor` times its usual rate.
-pub data Surge { from: Tick, until: Tick, factor: Factor } where from < until <= from + longest_rush
+// A design's rush, in which the town draws `factor` times its usual rate.
+pub data DesignRush { from: Tick, until: Tick, factor: Factor }
+  where from < until <= from + longest_rush
 
 pub type Design {
   pub readonly wall: List<Radius>,
   pub readonly is_curved: Bool = false,
-  pub readonly shaft: Bore = Bore {},
-  pub readonly rush: Surge? = none,
+  pub readonly shaft: DesignShaft = DesignShaft {},
+  pub readonly rush: DesignRush? = none,
 }
   claim are_within_limits(@wall, @shaft)
   claim if @rush is some(it) {
-    0 < time_of(it.until) - time_of(it.from) <= 2 * 3600 and 2 <= it.factor <= 5
+    0 < tick_time(it.until) - tick_time(it.from) <= 2 * 3600 and 2 <= it.factor <= 5
   }
 
 // The numbers are README.md's. The wall is 1.0 to 4.0 m, and at least 0.3 m outside the shaft.
-pub spec fn are_within_limits(wall: [Radius], shaft: Bore) -> Bool {
+pub spec fn are_within_limits(wall: [Radius], shaft: DesignShaft) -> Bool {
   wall.size == 7
     and (every knot in 0..7 {
       10 <= wall[knot] <= 40
@@ -63,7 +70,12 @@ pub spec fn are_within_limits(wall: [Radius], shaft: Bore) -> Bool {
 
 pub fn barrel() -> Design { Design { wall: List.filled(top_knot + 1, Radius(30)) } }
 
-pub fn Design.of(take wall: List<Radius>, is_curved: Bool, shaft: Bore, rush: Surge?) -> Design? {
+pub fn Design.of(
+  take wall: List<Radius>,
+  is_curved: Bool,
+  shaft: DesignShaft,
+  rush: DesignRush?,
+) -> Design? {
   claim (result is not none) == are_within_limits(wall, shaft)
   claim if result is some(it) {
     it.wall == wall and it.is_curved == is_curved and it.shaft == shaft and it.rush == rush
@@ -100,12 +112,16 @@ pub fn Design.with_radius(self, knot: Knot, wanted: Int) -> Design {
 
 pub type End = floor | brim
 
-pub fn Bore.at(self, end: End) -> ShaftRadius {
+pub fn DesignShaft.at(self, end: End) -> ShaftRadius {
   if end == :floor { @floor } else { @brim }
 }
 
-fn Bore.with_end(self, end: End, radius: ShaftRadius) -> Bore {
-  if end == :floor { Bore { ..self, floor: radius } } else { Bore { ..self, brim: radius } }
+fn DesignShaft.with_end(self, end: End, radius: ShaftRadius) -> DesignShaft {
+  if end == :floor {
+    DesignShaft { ..self, floor: radius }
+  } else {
+    DesignShaft { ..self, brim: radius }
+  }
 }
 
 pub fn Design.with_shaft(self, end: End, wanted: Int) -> Design {
@@ -123,24 +139,24 @@ pub fn Design.with_shaft(self, end: End, wanted: Int) -> Design {
   Design { ..self, shaft: @shaft.with_end(end, radius) }
 }
 
-pub fn Design.with_rush(self, rush: Surge?) -> Design { Design { ..self, rush } }
+pub fn Design.with_rush(self, rush: DesignRush?) -> Design { Design { ..self, rush } }
 
-pub fn Surge.starting(self, wanted: Int) -> Surge {
+pub fn DesignRush.starting(self, wanted: Int) -> DesignRush {
   claim never panics
   claim result.until == @until and result.factor == @factor
   claim every from: Tick {
     if 1 <= @until - from <= 6 { is_as_near(result.from, from, wanted) }
   }
 
-  Surge { ..self, from: wanted.clamp(max(0, @until - longest_rush), @until - 1) }
+  DesignRush { ..self, from: wanted.clamp(max(0, @until - longest_rush), @until - 1) }
 }
 
-pub fn Surge.ending(self, wanted: Int) -> Surge {
+pub fn DesignRush.ending(self, wanted: Int) -> DesignRush {
   claim never panics
   claim result.from == @from and result.factor == @factor
   claim every until: Tick {
     if 1 <= until - @from <= 6 { is_as_near(result.until, until, wanted) }
   }
 
-  Surge { ..self, until: wanted.clamp(@from + 1, min(last_tick, @from + longest_rush)) }
+  DesignRush { ..self, until: wanted.clamp(@from + 1, min(last_tick, @from + longest_rush)) }
 }

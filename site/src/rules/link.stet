@@ -1,15 +1,14 @@
 // A design, as the query of a link: wall=3,3,2.5,1.5,2.5,3,3&curved=1&shaft=0.5,1&rush=7:00-8:00x4
 import url { Param }
-import ./design { Bore, Design, Factor, Radius, ShaftRadius, Surge, Tick }
-import ./morning { clock_text }
+import ./design { Design, DesignRush, DesignShaft, Factor, Radius, ShaftRadius, Tick, tick_text }
 
 part proofs/link
 
 pub type Part = wall | curved | shaft | rush
-pub type Fault = invalid | repeated | without_wall
+pub type Mistake = invalid | repeated | without_wall
 
 // Why a link opens no tower.
-pub data Refusal { part: Part, fault: Fault }
+pub data Refusal { part: Part, mistake: Mistake }
 
 // Each design has just one spelling here, however its link was written.
 pub fn query_of(plan: Design) -> Text {
@@ -19,16 +18,16 @@ pub fn query_of(plan: Design) -> Text {
 fn params_of(plan: Design) -> List<Param> {
   var params = [param(:wall, radii_text(plan.wall))].list()
   if plan.is_curved { params.push(param(:curved, "1")) }
-  if plan.shaft != Bore {} { params.push(param(:shaft, shaft_text(plan.shaft))) }
+  if plan.shaft != DesignShaft {} { params.push(param(:shaft, shaft_text(plan.shaft))) }
   if plan.rush is some(it) { params.push(param(:rush, rush_text(it))) }
   params
 }
 
 fn param(part: Part, take value: Text) -> Param { Param { name: part.name, value } }
 
-fn shaft_text(shaft: Bore) -> Text { "{tenths_text(shaft.floor)},{tenths_text(shaft.brim)}" }
+fn shaft_text(shaft: DesignShaft) -> Text { "{tenths_text(shaft.floor)},{tenths_text(shaft.brim)}" }
 
-fn rush_text(rush: Surge) -> Text {
+fn rush_text(rush: DesignRush) -> Text {
   "{tick_text(rush.from)}-{tick_text(rush.until)}x{rush.factor}"
 }
 
@@ -37,8 +36,6 @@ fn radii_text(radii: [Radius]) -> Text { radii.map(it => tenths_text(it)).join("
 fn tenths_text(tenths: Int) -> Text {
   if tenths % 10 == 0 { "{tenths / 10}" } else { "{tenths / 10}.{tenths % 10}" }
 }
-
-pub fn tick_text(tick: Tick) -> Text { clock_text(design.time_of(tick)) }
 
 // This is none if the query has no part of a design.
 pub fn design_in(query: Str) -> Design? { design_of(url.parse_query(query)) }
@@ -50,20 +47,20 @@ fn design_of(params: [Param]) -> Design? {
   claim if any part: Part { params.count(it => it.name == part.name) > 1 } { fails }
 
   first = Part.all.first_where(part => params.any(it => it.name == part.name)) else return none
-  if first != :wall { fail Refusal { part: first, fault: :without_wall } }
+  if first != :wall { fail Refusal { part: first, mistake: :without_wall } }
 
   wall = read_wall(value_of(params, :wall) else "") else fail invalid(:wall)
   is_curved = read_flag(value_of(params, :curved) else "0") else fail invalid(:curved)
   shaft = read_shaft(value_of(params, :shaft) else "0,0") else fail invalid(:shaft)
-  var rush: Surge? = none
+  var rush: DesignRush? = none
   if value_of(params, :rush) is some(text) { rush = read_rush(text) else fail invalid(:rush) }
   Design.of(wall, is_curved, shaft, rush) else fail invalid(:shaft)
 }
 
-fn invalid(part: Part) -> Refusal { Refusal { part, fault: :invalid } }
+fn invalid(part: Part) -> Refusal { Refusal { part, mistake: :invalid } }
 
 fn value_of(params: [Param], part: Part) -> Text? {
-  if params.count(it => it.name == part.name) > 1 { fail Refusal { part, fault: :repeated } }
+  if params.count(it => it.name == part.name) > 1 { fail Refusal { part, mistake: :repeated } }
   params.first_where(it => it.name == part.name)?.value
 }
 
@@ -79,9 +76,9 @@ fn read_flag(text: Str) -> Bool? {
   if text == "0" or text == "1" { text == "1" } else { none }
 }
 
-fn read_shaft(text: Str) -> Bore? {
+fn read_shaft(text: Str) -> DesignShaft? {
   (floor, some(brim)) = text.cut(',') else return none
-  Bore {
+  DesignShaft {
     floor: try ShaftRadius.of(try read_tenths(floor)),
     brim: try ShaftRadius.of(try read_tenths(brim)),
   }
@@ -96,12 +93,12 @@ fn read_tenths(text: Str) -> Int? {
   if decimals.bytes[1..].all(it => it == '0') { Int(meters) * 10 + tenths } else { none }
 }
 
-fn read_rush(text: Str) -> Surge? {
+fn read_rush(text: Str) -> DesignRush? {
   (hours, some(factor)) = text.cut('x') else return none
   (start, some(end)) = hours.cut('-') else return none
   (from, until) = (try read_tick(start), try read_tick(end))
   if not (from < until <= from + design.longest_rush) { return none }
-  Surge { from, until, factor: try Factor.of(try factor.parse_digits(10)) }
+  DesignRush { from, until, factor: try Factor.of(try factor.parse_digits(10)) }
 }
 
 // An hour may be written as 7 or as 07.

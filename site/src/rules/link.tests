@@ -5,7 +5,7 @@ const barrel = "wall=3,3,3,3,3,3,3"
 
 test "a link with all four parts is read, and is written the same way" {
   query = "wall=3,3,2.5,1.5,2.5,3,3&curved=1&shaft=0.5,1&rush=7:00-8:00x4"
-  rush = Surge { from: 3, until: 6, factor: 4 }
+  rush = DesignRush { from: 3, until: 6, factor: 4 }
   plan = designed([30, 30, 25, 15, 25, 30, 30], is_curved: true, shaft: (5, 10), rush: rush)
   expect design_in(query) == plan and query_of(plan) == query
 }
@@ -35,14 +35,14 @@ test "a query with no part of a design is left to the rounds" {
 test "a wall is refused unless it's seven radii that are in tenths and in range" {
   expect design_in(each("wall", "wall=", "wall=3,3,3", "{barrel},3", "{barrel},")) fails Refusal {
     part: :wall,
-    fault: :invalid,
+    mistake: :invalid,
   }
 
   for radius in [
     "4.1", "0.9", "2.55", "2.50000000000000000001", "", ".", "3.", "-3", "%2B3", "3e0", "0x3",
     "3.x", "3.0.0", "259", "99999999999999999999", "NaN", "%EF%BC%93", "3.%C3%A9", "%FF",
   ] {
-    expect design_in("wall=3,3,3,3,3,3,{radius}") fails Refusal { part: :wall, fault: :invalid }
+    expect design_in("wall=3,3,3,3,3,3,{radius}") fails Refusal { part: :wall, mistake: :invalid }
   }
 }
 
@@ -60,7 +60,7 @@ test "any other part that's wrong is named" {
   )
 
   for value in values {
-    expect design_in("{barrel}&{part.name}={value}") fails Refusal { part, fault: :invalid }
+    expect design_in("{barrel}&{part.name}={value}") fails Refusal { part, mistake: :invalid }
   }
 }
 
@@ -69,7 +69,7 @@ test "the shaft has to clear the wall at each of the seven heights" {
   expect design_in("wall=1,1,1,1.3,1.7,2,2.3&shaft=0,2") is not none
   expect design_in("wall=1,1,1,1.3,1.7,1.9,2.3&shaft=0,2") fails Refusal {
     part: :shaft,
-    fault: :invalid,
+    mistake: :invalid,
   }
 }
 
@@ -81,9 +81,9 @@ test "a part can't come twice, or without a wall" {
     (Part.rush, "rush=7:00-8:00x3"),
   )
 
-  expect design_in("{barrel}&{text}&{text}") fails Refusal { part, fault: :repeated }
+  expect design_in("{barrel}&{text}&{text}") fails Refusal { part, mistake: :repeated }
   if part != :wall {
-    expect design_in("round=5&tower=1&{text}") fails Refusal { part, fault: :without_wall }
+    expect design_in("round=5&tower=1&{text}") fails Refusal { part, mistake: :without_wall }
   }
 }
 

@@ -1,7 +1,7 @@
 // Builds the tower that a design describes. It's done in whole numbers, so that it can be proved to
 // work for every design.
 import ./curve
-import ./design { Design, Surge, top_knot }
+import ./design { Design, DesignRush, meters, top_knot }
 import ./morning { Demand, Rush }
 import ./tank { Mark, Tank }
 import ./tower { Shaft, Tower }
@@ -31,24 +31,22 @@ pub fn tower_of(plan: Design) -> Tower {
   demand = demand_at(usual_rate(plan), plan.rush)
   areas = List.filled_by(layer_count, layer => ring_area(plan, layer))
   shaft = Shaft { floor_radius: meters(plan.shaft.floor), brim_radius: meters(plan.shaft.brim) }
-  built = Tower(layered_tank(areas, demand.total()), demand, shaft)
+  real = Tower(layered_tank(areas, demand.total()), demand, shaft)
   prove every step in 0..curve.step_count {
-    built.level_at(curve.time_of(step + 1)) < built.level_at(curve.time_of(step))
+    real.level_at(curve.time_of(step + 1)) < real.level_at(curve.time_of(step))
   } by {
-    falls_in_five_minutes(built, curve.time_of(step))
+    falls_in_five_minutes(real, curve.time_of(step))
   }
 
-  built
+  real
 }
 
-pub fn meters(tenths: Int) -> F64 { F64(tenths) / 10.0 }
-
-fn demand_at(usual: Int, surge: Surge?) -> Demand {
+fn demand_at(usual: Int, rush: DesignRush?) -> Demand {
   require 1 <= usual <= 3000
   claim result.usual == usual and 240 * usual <= result.total() <= 720 * usual
 
-  it = surge else return Demand { usual }
-  (from, until) = (design.time_of(it.from), design.time_of(it.until))
+  it = rush else return Demand { usual }
+  (from, until) = (design.tick_time(it.from), design.tick_time(it.until))
   Demand { usual, rush: Rush { from, until, extra: usual * (it.factor - 1) } }
 }
 
@@ -135,10 +133,10 @@ fn layered_tank(areas: [Int], capacity: Int) -> Tank {
 }
 
 // No layer holds over half of the water.
-spec fn is_finely_layered(built: Tank) -> Bool {
-  built.marks.size == 121
-    and (every i in 0..=120 { built.marks[i].level == 12_000 - 100 * i })
+spec fn is_finely_layered(layered: Tank) -> Bool {
+  layered.marks.size == 121
+    and (every i in 0..=120 { layered.marks[i].level == 12_000 - 100 * i })
     and (every i in 1..=120 {
-      2 * (built.marks[i - 1].liters - built.marks[i].liters) <= built.capacity()
+      2 * (layered.marks[i - 1].liters - layered.marks[i].liters) <= layered.capacity()
     })
 }

@@ -1,16 +1,16 @@
 import random
-import ./blueprint { Blueprint, Knot }
+import ./blueprint { Blueprint, WallPoint }
 import ./samples { designed, random_design }
 import ./score
 
 fn figures(plan: Design) -> (Int, Int) {
-  built = tower_of(plan)
-  (built.tank.capacity(), built.demand.usual)
+  real = tower_of(plan)
+  (real.tank.capacity(), real.demand.usual)
 }
 
 fn has_hourly_levels(plan: Design, levels: [Int]) -> Bool {
-  built = tower_of(plan)
-  every i in 0..3 { (built.level_at((i + 1) * 3600) - levels[i]).abs() <= 10 }
+  real = tower_of(plan)
+  every i in 0..3 { (real.level_at((i + 1) * 3600) - levels[i]).abs() <= 10 }
 }
 
 test "some plain and some extreme designs have their known liters, rates and levels" {
@@ -20,13 +20,14 @@ test "some plain and some extreme designs have their known liters, rates and lev
   expect figures(designed([30; 7], shaft: (0, 27))) == (247_680, 1032)
   expect figures(designed([30, 30, 30, 10, 30, 30, 30])).1 == 1169
   expect figures(designed([40, 10, 40, 10, 40, 10, 40], is_curved: true)).1 == 1153
-  expect figures(designed([20; 7], rush: Surge { from: 3, until: 4, factor: 5 })) == (150_720, 471)
-  expect figures(designed([40; 7], rush: Surge { from: 11, until: 12, factor: 5 }))
+  expect figures(designed([20; 7], rush: DesignRush { from: 3, until: 4, factor: 5 }))
+    == (150_720, 471)
+  expect figures(designed([40; 7], rush: DesignRush { from: 11, until: 12, factor: 5 }))
     == (603_200, 1885)
 
   funnel = designed([10, 15, 20, 25, 30, 35, 40])
   expect figures(funnel) == (264_000, 1100) and has_hourly_levels(funnel, [10_560, 8770, 6230])
-  least = designed([10; 7], shaft: (7, 7), rush: Surge { from: 0, until: 6, factor: 5 })
+  least = designed([10; 7], shaft: (7, 7), rush: DesignRush { from: 0, until: 6, factor: 5 })
   expect figures(least) == (19_440, 27) and has_hourly_levels(least, [7000, 2000, 1000])
 }
 
@@ -50,17 +51,17 @@ test "the usual rate is the nearest to emptying the shape, and the marks follow 
   var rng = random.new(each(1..=4))
   for _ in 0..250 {
     plan = random_design(edit rng)
-    built = tower_of(plan)
+    real = tower_of(plan)
     minutes = 240 + (plan.rush.map(it => (it.until - it.from) * 20 * (it.factor - 1)) else 0)
     whole = liters_below(plan, 12_000)
-    expect F64(built.demand.usual).is_near(whole / F64(minutes), 0.5001)
-    expect built.tank.capacity() == built.demand.usual * minutes
+    expect F64(real.demand.usual).is_near(whole / F64(minutes), 0.5001)
+    expect real.tank.capacity() == real.demand.usual * minutes
 
-    mark = built.tank.marks[rng.below(121)]
-    share = F64(mark.liters) / F64(built.tank.capacity())
+    mark = real.tank.marks[rng.below(121)]
+    share = F64(mark.liters) / F64(real.tank.capacity())
     expect share.is_near(liters_below(plan, mark.level) / whole, 0.0005)
 
-    traced = curve.traced_by(built)
+    traced = curve.traced_by(real)
     expect score.stars_earned(traced, traced) == 3
     expect score.stars_earned(samples.in_whole_pixels(traced), traced) == 3
   }
@@ -68,8 +69,8 @@ test "the usual rate is the nearest to emptying the shape, and the marks follow 
 
 test "a curved wall is curved as Oddball's is" {
   wall = [40, 10, 35, 12, 20, 40, 15]
-  knots = List.filled_by(7, i => Knot { height: F64(2 * i), radius: meters(wall[i]) })
-  dealt = curve.traced_by(Blueprint { knots, is_curved: true }.build())
+  points = List.filled_by(7, i => WallPoint { height: F64(2 * i), radius: meters(wall[i]) })
+  dealt = curve.traced_by(Blueprint { wall: points, is_curved: true }.build())
   made = curve.traced_by(tower_of(designed(wall, is_curved: true)))
   expect every step in 0..=48 { (dealt.levels[step] - made.levels[step]).abs() <= 5 }
 }

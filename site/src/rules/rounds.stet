@@ -1,6 +1,6 @@
 // Each round has a family of towers, and a number picks one of them.
 import random { Rng }
-import ./blueprint { Blueprint, Knot }
+import ./blueprint { Blueprint, WallPoint }
 import ./curve
 import ./morning { Second }
 import ./score
@@ -87,15 +87,12 @@ pub fn needs_thought(candidate: Tower) -> Bool {
 fn Round.blueprint(self, edit rng: Rng) -> Blueprint {
   match self {
     :drums => drums(edit rng)
-    :funnel => Blueprint { knots: alternating(edit rng, 2) }
-    :waist => Blueprint { knots: alternating(edit rng, 3), is_curved: true }
-    :oddball => Blueprint { knots: alternating(edit rng, rng.between(5, 6)), is_curved: true }
-    :rush => Blueprint {
-      knots: barrel(between(edit rng, 2.4, 3.2)),
-      rush_time: rush_time(edit rng),
-    }
+    :funnel => Blueprint { wall: alternating(edit rng, 2) }
+    :waist => Blueprint { wall: alternating(edit rng, 3), is_curved: true }
+    :oddball => Blueprint { wall: alternating(edit rng, rng.between(5, 6)), is_curved: true }
+    :rush => Blueprint { wall: barrel(uniform(edit rng, 2.4, 3.2)), rush_time: rush_time(edit rng) }
     :busy => {
-      Blueprint { knots: alternating(edit rng, 4), is_curved: true, rush_time: rush_time(edit rng) }
+      Blueprint { wall: alternating(edit rng, 4), is_curved: true, rush_time: rush_time(edit rng) }
     }
     :hollow => hollow(edit rng)
     :finale => finale(edit rng)
@@ -103,50 +100,50 @@ fn Round.blueprint(self, edit rng: Rng) -> Blueprint {
 }
 
 fn drums(edit rng: Rng) -> Blueprint {
-  (wide, narrow) = (between(edit rng, 3.2, 3.9), between(edit rng, 1.6, 2.1))
+  (wide, narrow) = (uniform(edit rng, 3.2, 3.9), uniform(edit rng, 1.6, 2.1))
   (lower, upper) = if rng.chance(0.5) { (wide, narrow) } else { (narrow, wide) }
   joint = F64(rng.between(4, 8))
-  knots: List<Knot> = [
-    Knot { height: 0.0, radius: lower },
-    Knot { height: joint, radius: lower },
-    Knot { height: joint, radius: upper },
-    Knot { height: 12.0, radius: upper },
+  wall: List<WallPoint> = [
+    WallPoint { height: 0.0, radius: lower },
+    WallPoint { height: joint, radius: lower },
+    WallPoint { height: joint, radius: upper },
+    WallPoint { height: 12.0, radius: upper },
   ]
 
-  Blueprint { knots }
+  Blueprint { wall }
 }
 
 // From outside this is a plain barrel, so all of the curve's bend comes from the shaft.
 fn hollow(edit rng: Rng) -> Blueprint {
-  radius = between(edit rng, 3.2, 3.8)
-  (wide, narrow) = (radius - between(edit rng, 0.25, 0.45), between(edit rng, 0.4, 1.0))
+  radius = uniform(edit rng, 3.2, 3.8)
+  (wide, narrow) = (radius - uniform(edit rng, 0.25, 0.45), uniform(edit rng, 0.4, 1.0))
   (floor_radius, brim_radius) = if rng.chance(0.5) { (wide, narrow) } else { (narrow, wide) }
-  Blueprint { knots: barrel(radius), shaft: Shaft { floor_radius, brim_radius } }
+  Blueprint { wall: barrel(radius), shaft: Shaft { floor_radius, brim_radius } }
 }
 
 fn finale(edit rng: Rng) -> Blueprint {
-  radius = between(edit rng, 1.0, 1.5)
+  radius = uniform(edit rng, 1.0, 1.5)
   Blueprint {
-    knots: alternating(edit rng, rng.between(4, 5), neck: radius + 0.5),
+    wall: alternating(edit rng, rng.between(4, 5), neck: radius + 0.5),
     is_curved: true,
     shaft: Shaft { floor_radius: radius, brim_radius: radius },
     rush_time: rush_time(edit rng),
   }
 }
 
-fn barrel(radius: F64) -> List<Knot> {
-  [Knot { height: 0.0, radius }, Knot { height: 12.0, radius }]
+fn barrel(radius: F64) -> List<WallPoint> {
+  [WallPoint { height: 0.0, radius }, WallPoint { height: 12.0, radius }]
 }
 
 // Necks and bulges by turns, at roughly even heights.
-fn alternating(edit rng: Rng, count: Int, neck: F64 = 1.1) -> List<Knot> {
+fn alternating(edit rng: Rng, count: Int, neck: F64 = 1.1) -> List<WallPoint> {
   spacing = 12.0 / F64(count - 1)
   first_neck = rng.below(2)
   List.filled_by(count, i => {
-    shift = if 0 < i < count - 1 { between(edit rng, -0.25, 0.25) } else { 0.0 }
+    shift = if 0 < i < count - 1 { uniform(edit rng, -0.25, 0.25) } else { 0.0 }
     is_neck = i % 2 == first_neck
-    radius = if is_neck { between(edit rng, neck, neck + 0.5) } else { between(edit rng, 3.0, 4.0) }
-    Knot { height: (F64(i) + shift) * spacing, radius }
+    radius = if is_neck { uniform(edit rng, neck, neck + 0.5) } else { uniform(edit rng, 3.0, 4.0) }
+    WallPoint { height: (F64(i) + shift) * spacing, radius }
   })
 }
 
@@ -157,4 +154,4 @@ fn rush_time(edit rng: Rng) -> (Second, Second) {
   (from, from + rng.between(2, 3) * twenty_minutes)
 }
 
-fn between(edit rng: Rng, low: F64, high: F64) -> F64 { low + (high - low) * rng.float() }
+fn uniform(edit rng: Rng, low: F64, high: F64) -> F64 { low + (high - low) * rng.float() }

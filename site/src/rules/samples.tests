@@ -1,7 +1,7 @@
 // Towers and curves that are simple enough to work out by hand, and designs of every kind.
 import random { Rng }
 import ./curve { Curve }
-import ./design { Bore, Design, Radius, Surge }
+import ./design { Design, DesignRush, DesignShaft, Radius }
 import ./morning { Demand, Rush }
 import ./pen { Point }
 import ./rounds { Round }
@@ -38,10 +38,10 @@ pub fn designed(
   wall: [Int],
   is_curved: Bool = false,
   shaft: (Int, Int) = (0, 0),
-  rush: Surge? = none,
+  rush: DesignRush? = none,
 ) -> Design {
-  bore = Bore { floor: shaft.0, brim: shaft.1 }
-  Design.of(wall.map(it => Radius(it)), is_curved, bore, rush) else panic("it breaks a limit")
+  hollow = DesignShaft { floor: shaft.0, brim: shaft.1 }
+  Design.of(wall.map(it => Radius(it)), is_curved, hollow, rush) else panic("it breaks a limit")
 }
 
 // Any design can come of this, and the limits come often.
@@ -53,8 +53,8 @@ pub fn random_design(edit rng: Rng) -> Design {
 
   from = often_extreme(edit rng, 0, 11)
   until = often_extreme(edit rng, from + 1, min(from + 6, 12))
-  surge = Surge { from, until, factor: rng.between(2, 5) }
-  rush = if rng.chance(0.7) { some(surge) } else { none }
+  factor = rng.between(2, 5)
+  rush = if rng.chance(0.7) { some(DesignRush { from, until, factor }) } else { none }
   designed(wall, is_curved: rng.chance(0.5), shaft: (floor, brim), rush: rush)
 }
 

@@ -6,6 +6,8 @@ import ./game
 
 pub live drawing = game.attempt.drawing()
 pub live sketched = @drawing.curve()
+
+// The tower that the sketch describes. Throughout the code, `built` is this one and never the real.
 pub live built = @sketched.tower_like(game.real)
 
 pub live is_open = game.attempt.phase() != :racing

@@ -10,7 +10,7 @@ table rule(part: Part) -> Str {
 
 fn complaint(refusal: Refusal) -> Text {
   part = "“{refusal.part.name}”"
-  match refusal.fault {
+  match refusal.mistake {
     :invalid => "Its {part} part is wrong. {rule(refusal.part)}"
     :repeated => "Its {part} part comes more than once."
     :without_wall => "It has a {part} part, but no “wall” part to go with it."

@@ -17,16 +17,16 @@ import ./trace { Trace }
 import ./words { rate_text, volume_text }
 
 pub view Bench() {
-  live built = made.tower_of(workshop.plan)
+  live real = made.tower_of(workshop.plan)
 
   <div class="bench">
-    <Lathe built={@built}/>
-    <TrueCurve built={@built}/>
+    <Lathe real={@real}/>
+    <TrueCurve real={@real}/>
     <Fittings/>
   </div>
   <div class="foot">
     <p class="verdict" role="status">
-      if not rounds.needs_thought(@built) {
+      if not rounds.needs_thought(@real) {
         <b>"A straight line would earn a star."</b>
         " "
         <span>"You can still play it."</span>
@@ -43,19 +43,19 @@ pub view Bench() {
   </div>
 }
 
-view TrueCurve(built: Tower) {
-  live holds = "Holds {volume_text(built.tank.capacity(), preferences.unit)}"
+view TrueCurve(real: Tower) {
+  live holds = "Holds {volume_text(real.tank.capacity(), preferences.unit)}"
 
   <svg
     class="true-curve"
     viewBox="0 0 {chart_width} {picture_height}"
     role="img"
-    aria-label="The true curve. {@holds}, at {rate_text(built.demand.usual, preferences.unit)}."
+    aria-label="The true curve. {@holds}, at {rate_text(real.demand.usual, preferences.unit)}."
   >
     <text x={plot_left} y="32">"Water level, in meters"</text>
     <text class="holds" x={plot_right} y="32">{@holds}</text>
     <GraphPaper/>
-    <DemandStrip demand={built.demand}/>
-    <Trace real={built} sketched={none} until={morning.length}/>
+    <DemandStrip demand={real.demand}/>
+    <Trace real={real} sketched={none} until={morning.length}/>
   </svg>
 }

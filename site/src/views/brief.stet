@@ -2,8 +2,8 @@
 import browser
 import icons { Icon }
 import widgets/toasts
-import ../rules/design { Bore, Design }
-import ../rules/link { query_of, tick_text }
+import ../rules/design { Design, DesignShaft, tick_text }
+import ../rules/link { query_of }
 import ../rules/rounds { Round }
 import ../state/game
 import ../state/race
@@ -27,7 +27,7 @@ table advice(round: Round) -> Str {
 fn description(plan: Design) -> Text {
   widens = any knot in 0..design.top_knot { plan.wall[knot] < plan.wall[knot + 1] }
   narrows = any knot in 0..design.top_knot { plan.wall[knot] > plan.wall[knot + 1] }
-  shaft = if plan.shaft == Bore {} { "" } else { " round a dry shaft" }
+  shaft = if plan.shaft == DesignShaft {} { "" } else { " round a dry shaft" }
   demand = plan.rush.map(it => {
     "{times_text(it.factor)} as much from {tick_text(it.from)} to {tick_text(it.until)}"
   })

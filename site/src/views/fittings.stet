@@ -1,17 +1,15 @@
 // The workshop's fields: how the wall is joined, the shaft and the rush.
-import ../rules/design { End, Factor, Surge, last_tick }
-import ../rules/link { tick_text }
-import ../rules/made { meters }
+import ../rules/design { DesignRush, End, Factor, last_tick, meters, tick_text }
 import ../state/workshop
 
 // A new rush is from seven to eight.
 fn choose_rush(choice: Str) {
   factor = choice.to_int().map(it => Factor(it))
-  rush = workshop.plan.rush else Surge { from: 3, until: 6, factor: 2 }
-  workshop.change(workshop.plan.with_rush(factor.map(it => Surge { ..rush, factor: it })))
+  rush = workshop.plan.rush else DesignRush { from: 3, until: 6, factor: 2 }
+  workshop.change(workshop.plan.with_rush(factor.map(it => DesignRush { ..rush, factor: it })))
 }
 
-fn move_rush(moved: Surge) { workshop.slide(workshop.plan.with_rush(moved)) }
+fn move_rush(moved: DesignRush) { workshop.slide(workshop.plan.with_rush(moved)) }
 
 fn nearest(exact: F64) -> Int { exact.round().to_int() else panic("a slider has ends") }
 

@@ -1,6 +1,5 @@
 // The workshop's tank, with the handles that shape its wall.
-import ../rules/design { Knot, knot_spacing, top_knot }
-import ../rules/made { meters }
+import ../rules/design { Knot, knot_spacing, meters, top_knot }
 import ../rules/tank
 import ../rules/tower { Tower }
 import ../state/workshop
@@ -54,7 +53,7 @@ fn press_key(event: KeyEvent, knot: Knot) {
   event.prevent_default()
 }
 
-pub view Lathe(built: Tower) {
+pub view Lathe(real: Tower) {
   <div class="lathe real">
     <svg
       viewBox="{-width / 2.0} 0 {width} {picture_height}"
@@ -68,7 +67,7 @@ pub view Lathe(built: Tower) {
       on.pointercancel={let_go(event)}
     >
       <Town drawn={0} is_rushing={false}/>
-      <TankPicture shown={built} level={tank.height} name="draft"/>
+      <TankPicture shown={real} level={tank.height} name="draft"/>
       for knot in reverse 0..=top_knot { <Handle knot={knot}/> }
     </svg>
   </div>

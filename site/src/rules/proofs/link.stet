@@ -11,12 +11,12 @@ proof fn tenths_read_back(tenths: Int) {
   claim not tenths_text(tenths).bytes.has(',') and is_plain(tenths_text(tenths))
 }
 
-proof fn rush_reads_back(rush: Surge) {
+proof fn rush_reads_back(rush: DesignRush) {
   spec text = "{tick_text(rush.from)}-{tick_text(rush.until)}x{rush.factor}"
   claim read_rush(text) == rush and is_plain(text)
 }
 
-proof fn shaft_reads_back(shaft: Bore) {
+proof fn shaft_reads_back(shaft: DesignShaft) {
   claim read_shaft(shaft_text(shaft)) == shaft
   claim is_plain(shaft_text(shaft))
 

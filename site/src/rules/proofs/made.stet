@@ -34,19 +34,19 @@ proof fn share_is_modest(capacity: Int, whole: Int, below: Int, area: Int) {
 }
 
 // Five minutes take at least a 144th of the water, which is more than a millimeter of any layer.
-proof fn falls_in_five_minutes(built: Tower, time: morning.Second) {
-  require is_finely_layered(built.tank) and built.demand.total() <= 720 * built.demand.usual
+proof fn falls_in_five_minutes(real: Tower, time: morning.Second) {
+  require is_finely_layered(real.tank) and real.demand.total() <= 720 * real.demand.usual
   require time + 300 <= morning.length
-  claim built.level_at(time + 300) < built.level_at(time)
+  claim real.level_at(time + 300) < real.level_at(time)
 
-  level_drops(built.tank, built.water_at(time + 300).remaining, built.water_at(time).remaining)
+  level_drops(real.tank, real.water_at(time + 300).remaining, real.water_at(time).remaining)
 }
 
-proof fn level_drops(built: Tank, less: Int, more: Int) {
-  require is_finely_layered(built) and 0 <= less and more <= built.capacity()
-  require 144 * (more - less) >= built.capacity()
-  claim built.level_of(less) < built.level_of(more)
+proof fn level_drops(layered: Tank, less: Int, more: Int) {
+  require is_finely_layered(layered) and 0 <= less and more <= layered.capacity()
+  require 144 * (more - less) >= layered.capacity()
+  claim layered.level_of(less) < layered.level_of(more)
 
-  spec i = built.marks.find_where(mark => mark.liters <= less) else 0
-  prove 1 <= i <= 120 and built.marks[i].liters <= less < built.marks[i - 1].liters
+  spec i = layered.marks.find_where(mark => mark.liters <= less) else 0
+  prove 1 <= i <= 120 and layered.marks[i].liters <= less < layered.marks[i - 1].liters
 }
