@@ -2,6 +2,7 @@
 import random { Rng }
 import test_tabs { BrowserTab, css, open_tab }
 import ./rules/curve { Curve }
+import ./rules/dealt
 import ./rules/made
 import ./rules/rounds { Round }
 import ./rules/samples { designed, numbers_like }
@@ -87,7 +88,7 @@ fn curve_of(meters: Int) -> Curve {
 
 fn points(place: Place, meters: Int) -> Int {
   real = match place {
-    :dealt(round, number) => round.tower(number)
+    :dealt(round, number) => dealt.tower_of(round, number)
     :made(waist) => made.tower_of(designed([30, 30, 30, 10 * waist, 30, 30, 30]))
     :workshop => panic("nobody races there")
   }

@@ -52,6 +52,9 @@ fn Blueprint.demand_at(self, usual: Int) -> Demand {
 
 // Shares out `capacity` among the layers, by their areas. It rounds the running total and not each
 // layer, so no liter is lost.
+//
+// made.stet has its own, in whole numbers, so that it can be proved for every design. This one
+// rounds differently, and has to stay as it is, or links that are in use would open other towers.
 fn layered_tank(areas: [F64], capacity: Int) -> Tank {
   whole = areas.sum()
   var marks = [Mark { level: 0, liters: 0 }].list(), below = 0.0

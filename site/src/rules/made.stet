@@ -104,6 +104,9 @@ fn ring_area(plan: Design, layer: Int) -> Int {
 fn between(low: Int, high: Int, share: Int) -> Int { (low * (64_000 - share) + high * share) / 384 }
 
 // Shares out `capacity` among the layers, by their areas.
+//
+// blueprint.stet has its own, in floats. This one keeps to whole numbers so that it can be proved.
+// The two round differently, so using either for both would change the towers that links open.
 fn layered_tank(areas: [Int], capacity: Int) -> Tank {
   require areas.size == layer_count and 240 * 26 <= capacity <= 720 * 3000
   require every area in areas { least_area <= area <= most_area }

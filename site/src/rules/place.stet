@@ -1,5 +1,6 @@
 // The places that the page can show, and the queries of their addresses.
 import url
+import ./dealt
 import ./design { Design }
 import ./link { Refusal }
 import ./made
@@ -11,7 +12,7 @@ pub type Puzzle = dealt(Round, TowerNumber) | made(Design)
 
 pub fn Puzzle.tower(self) -> Tower {
   match self {
-    :dealt(round, number) => round.tower(number)
+    :dealt(round, number) => dealt.tower_of(round, number)
     :made(plan) => made.tower_of(plan)
   }
 }

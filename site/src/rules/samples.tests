@@ -1,6 +1,7 @@
 // Towers and curves that are simple enough to work out by hand, and designs of every kind.
 import random { Rng }
 import ./curve { Curve }
+import ./dealt
 import ./design { Design, DesignRush, DesignShaft, Radius }
 import ./morning { Demand, Rush }
 import ./pen { Point }
@@ -64,8 +65,8 @@ fn often_extreme(edit rng: Rng, low: Int, high: Int) -> Int {
 
 // Each number that gives the same tower as this one, found by building them all.
 pub fn numbers_like(round: Round, number: Int) -> List<Int> {
-  real = round.tower(number)
-  List.filled_by(999, i => i + 1).filter(other => round.tower(other) == real)
+  real = dealt.tower_of(round, number)
+  List.filled_by(999, i => i + 1).filter(other => dealt.tower_of(round, other) == real)
 }
 
 // A perfect tracing on a phone's chart, whose pixels are 60 mm tall.

@@ -1,8 +1,8 @@
 // The workshop: a tank to shape, and the curve that it drains along.
 import icons { Icon }
+import ../rules/dealt
 import ../rules/made
 import ../rules/morning
-import ../rules/rounds
 import ../rules/tower { Tower }
 import ../state/game
 import ../state/preferences
@@ -26,7 +26,7 @@ pub view Bench() {
   </div>
   <div class="foot">
     <p class="verdict" role="status">
-      if not rounds.needs_thought(@real) {
+      if not dealt.needs_thought(@real) {
         <b>"A straight line would earn a star."</b>
         " "
         <span>"You can still play it."</span>

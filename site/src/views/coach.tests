@@ -1,5 +1,6 @@
 import random { Rng }
 import test_tabs { BrowserTab, css, open_tab }
+import ../rules/dealt
 import ../rules/made
 import ../rules/rounds { Round }
 import ../rules/samples { designed, random_design }
@@ -149,7 +150,7 @@ test "the tank is called wider only if it holds more at the heights that its lev
 fn random_tower(edit rng: Rng) -> (Tower, Bool) {
   if rng.chance(0.6) {
     round = if rng.chance(0.3) { Round.drums } else { Round.all[rng.below(8)] }
-    return (round.tower(rng.between(1, 999)), round == :rush)
+    return (dealt.tower_of(round, rng.between(1, 999)), round == :rush)
   }
 
   var plan = random_design(edit rng)
