@@ -20,7 +20,7 @@ test "the address gives someone else the same tower" {
   expect outline(open_tab(tab.address(), browser: "friend")) == outline(tab)
 }
 
-// rounds.tests pins every tower. This pins the way from an address to one, in the page's own code.
+// dealt.tests pins every tower. This pins the way from an address to one, in the page's own code.
 test "an old link opens the tower that it always has" {
   (round, liters, area) = each(
     (1, "391,200 L", "43.1"),

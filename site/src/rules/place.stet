@@ -7,7 +7,7 @@ import ./made
 import ./rounds { Round, TowerNumber }
 import ./tower { Tower }
 
-// A tower to play, which has a sketch and a first race of its own.
+// A tower to play, as a link names it. same_tower.stet says when two of these are one tower.
 pub type Puzzle = dealt(Round, TowerNumber) | made(Design)
 
 pub fn Puzzle.tower(self) -> Tower {
@@ -17,20 +17,12 @@ pub fn Puzzle.tower(self) -> Tower {
   }
 }
 
-// What work is saved under. Curves make no difference to an upright wall, so that's one tower.
-pub fn Puzzle.key(self) -> Text {
+// How a puzzle is written in the storage's keys.
+pub fn Puzzle.name(self) -> Text {
   match self {
     :dealt(round, number) => "{round.name}/{number}"
-    :made(plan) => "made/{link.query_of(if plan.is_upright() { plan.curved(false) } else { plan })}"
+    :made(plan) => "made/{link.query_of(plan)}"
   }
-}
-
-// Each way of reaching this same tower, from the lowest number up.
-pub fn Puzzle.twins(self) -> List<Puzzle> {
-  :dealt(round, number) = self else return [self]
-  rounds.tower_numbers()
-    .filter(other => round.lowest_like(other) == round.lowest_like(number))
-    .map(other => Puzzle.dealt(round, other))
 }
 
 pub type Place = playing(Puzzle) | workshop | bad_link(Refusal)

@@ -13,12 +13,3 @@ test "a wall overrides the rest, and a round or a tower overrides the workshop" 
   expect place_in("round=5&workshop") is none
   expect place_in("workshop&round=5&tower=1&wall=3,3,3,3,3,3,3") == :playing(:made(design.barrel()))
 }
-
-test "two numbers' work is saved together exactly when they give the same tower" {
-  set_time_limit(120s)
-  round = each(Round.all)
-  puzzles = rounds.tower_numbers().map(number => Puzzle.dealt(round, number))
-  (towers, keys) =
-    (puzzles.map(it => it.tower()), puzzles.map(it => it.twins().map(twin => twin.key())))
-  for i in 0..puzzles.size { expect towers.find(towers[i]) == keys.find(keys[i]) }
-}

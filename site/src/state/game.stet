@@ -7,6 +7,7 @@ import ../rules/design
 import ../rules/place { Place, Puzzle, place_in, round_in }
 import ../rules/rounds { Round, TowerNumber }
 import ../rules/sketch { Sketch }
+import ../rules/tower_choice { new_towers }
 import ./pad
 import ./race
 import ./saves
@@ -30,7 +31,7 @@ fn place_for(round: Round) -> Place {
 }
 
 fn pick_tower(round: Round, leaving: TowerNumber?) -> TowerNumber {
-  choices = round.new_towers(saves.raced_numbers(round), leaving)
+  choices = new_towers(round, saves.raced_numbers(round), leaving)
   choices[Random.below(choices.size)]
 }
 

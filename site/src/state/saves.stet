@@ -9,6 +9,7 @@ import ../rules/link
 import ../rules/place { Puzzle }
 import ../rules/progress { Progress }
 import ../rules/rounds { Round, TowerNumber }
+import ../rules/same_tower
 import ../rules/sketch { Sketch }
 import ../rules/units { Unit }
 
@@ -44,30 +45,25 @@ pub var restart_count = 0
 var known_restarts = stored_restarts()
 var channel: BroadcastChannel? = BroadcastChannel(restarts_key) catch _ { none }
 
-fn sketch_key(puzzle: Puzzle) -> Text { "sketch/{puzzle.key()}" }
-fn race_key(puzzle: Puzzle) -> Text { "race/{puzzle.key()}" }
+fn sketch_key(puzzle: Puzzle) -> Text { "sketch/{puzzle.name()}" }
+fn race_key(puzzle: Puzzle) -> Text { "race/{puzzle.name()}" }
 fn tower_key(round: Round) -> Text { "tower/{round.name}" }
 
 fn sketch_under(twin: Puzzle) -> Sketch? { json.try_decode<Sketch>(try text_at(sketch_key(twin))) }
 
 fn race_under(twin: Puzzle) -> Curve? { json.try_decode<Curve>(try text_at(race_key(twin))) }
 
+fn is_raced(twin: Puzzle) -> Bool { race_under(twin) is not none }
+
 fn is_sketched(twin: Puzzle) -> Bool { sketch_under(twin) is some(it) and not it.is_blank() }
 
-// Work may have been saved under any of a tower's numbers. This is the one whose work is the
-// tower's.
-fn keeper_of(puzzle: Puzzle) -> Puzzle {
-  twins = puzzle.twins()
-  twins.first_where(it => race_under(it) is not none)
-    else twins.first_where(is_sketched)
-    else twins[0]
-}
+fn keeper_of(puzzle: Puzzle) -> Puzzle { same_tower.keeper_of(puzzle, is_raced, is_sketched) }
 
 pub fn sketch_of(puzzle: Puzzle) -> Sketch? { sketch_under(keeper_of(puzzle)) }
 pub fn first_race(puzzle: Puzzle) -> Curve? { race_under(keeper_of(puzzle)) }
 
 pub fn raced_numbers(round: Round) -> List<TowerNumber> {
-  rounds.tower_numbers().filter(it => race_under(:dealt(round, it)) is not none)
+  rounds.tower_numbers().filter(it => is_raced(:dealt(round, it)))
 }
 
 pub fn last_tower(round: Round) -> TowerNumber? {
@@ -89,7 +85,7 @@ pub fn keep_draft(plan: Design) { save(draft_key, link.query_of(plan)) }
 // Any other number's sketch is replaced too, or it would take this one's place after a Clear.
 pub fn keep_sketch(puzzle: Puzzle, drawn: Sketch) {
   keeper = keeper_of(puzzle)
-  for twin in puzzle.twins() {
+  for twin in same_tower.twins_of(puzzle) {
     if twin == keeper or is_sketched(twin) { save(sketch_key(twin), json.encode(drawn)) }
   }
 }

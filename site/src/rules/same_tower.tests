@@ -1,9 +1,16 @@
 import ./curve
 
-expect Round.drums.next() == :funnel and Round.finale.next() is none
+test "two numbers' work is saved together exactly when they give the same tower" {
+  set_time_limit(120s)
+  round = each(Round.all)
+  puzzles = tower_numbers().map(number => Puzzle.dealt(round, number))
+  (towers, keys) =
+    (puzzles.map(it => it.tower()), puzzles.map(it => twins_of(it).map(twin => twin.name())))
+  for i in 0..puzzles.size { expect towers.find(towers[i]) == keys.find(keys[i]) }
+}
 
 test "Breakfast rush has 290 different towers and six answers, and the other rounds have 999" {
-  expect Round.all.map(round => Set.of(tower_numbers().map(it => round.lowest_like(it))).size)
+  expect Round.all.map(round => Set.of(tower_numbers().map(it => lowest_like(round, it))).size)
     == [999, 999, 999, 999, 290, 999, 999, 999]
 
   // The rush's hours decide the answer, but for the rounding of a level to a millimeter.
@@ -17,12 +24,4 @@ test "Breakfast rush has 290 different towers and six answers, and the other rou
   }
 
   expect answers.size == 6
-}
-
-test "the barrel isn't a new tower once it's been raced or is being left, by any of its numbers" {
-  barrel = [1, 59, 136, 413, 609, 814]
-  number = TowerNumber(each(barrel))
-  for choices in [Round.rush.new_towers([number], none), Round.rush.new_towers([], number)] {
-    expect choices.size == 993 and not choices.any(it => barrel.has(it))
-  }
 }
