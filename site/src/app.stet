@@ -8,6 +8,7 @@ import ./state/game
 import ./state/pad
 import ./state/race
 import ./state/saves
+import ./state/store
 import ./views/bad_link { BadLink }
 import ./views/bench { Bench }
 import ./views/brief { Brief }
@@ -22,6 +23,8 @@ import ./views/stage { Stage }
 claim before saves.keep_race(puzzle, _, _) { saves.first_race(puzzle) returned none }
 
 claim never uses Progress.record except [saves.keep_race]
+
+claim never uses store.hold except [saves.save]
 
 claim never uses Storage.set except [saves.save, saves.start_afresh, saves.forget_all_work]
 

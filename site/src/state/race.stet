@@ -4,6 +4,7 @@ import ../rules/progress { Progress }
 import ../rules/score { Span }
 import ./game
 import ./pad
+import ./saved_stars
 import ./saves
 
 // The clock waits for the student's tower to be built, and then a morning takes ten seconds.
@@ -12,7 +13,7 @@ const seconds_per_ms = 1.44
 
 // A race's stars are saved as it starts. Showing them before it ends would give the result away.
 var bests_before_race = Progress {}
-pub live bests = if @phase == :racing { @bests_before_race } else { saves.bests }
+pub live bests = if @phase == :racing { @bests_before_race } else { saved_stars.bests }
 
 pub var time: Second = 0
 
@@ -32,7 +33,7 @@ pub fn start() {
   puzzle = game.puzzle else return
   is_replay = @entry is not none
   earlier = saves.first_race(puzzle)
-  @bests_before_race = saves.bests
+  @bests_before_race = saved_stars.bests
   game.update(it => it.start_race(earlier))
   if not is_replay and @entry is some(raced) { saves.keep_if_first(puzzle, raced, game.answer) }
 
