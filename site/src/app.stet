@@ -8,6 +8,8 @@ import ./state/game
 import ./state/pad
 import ./state/race
 import ./state/saves
+import ./state/saved_stars
+import ./state/start_over
 import ./state/store
 import ./views/bad_link { BadLink }
 import ./views/bench { Bench }
@@ -24,12 +26,22 @@ claim before saves.keep_race(puzzle, _, _) { saves.first_race(puzzle) returned n
 
 claim never uses Progress.record except [saves.keep_race]
 
+// Work reaches the storage only by a save, which looks for a Start over first.
 claim never uses store.hold except [saves.save]
 
-claim never uses Storage.set except [saves.save, saves.start_afresh, saves.forget_all_work]
+claim never uses Storage.set except [
+  saves.save,
+  start_over.start_afresh,
+  start_over.forget_all_work,
+]
+
+// Only a save or a Start over can drop work that's waiting to be saved.
+claim never uses store.drop_held_except except [start_over.start_afresh]
+
+claim never uses saved_stars.drop_unsaved except [start_over.start_afresh, saves.save]
 
 // Start over asks first.
-claim before saves.forget_all_work() { dialog.confirm returned true }
+claim before start_over.forget_all_work() { dialog.confirm returned true }
 
 // No handler can go round an Attempt's claims by putting a new one in its place.
 claim never uses Attempt.new except [game.saved_attempt]

@@ -1,6 +1,6 @@
 // Made towers, as their links open them.
 import test_tabs { css, open_tab }
-import ./steps { hourly_levels, liters, round_tab, scores, start_over, tap_and_race }
+import ./steps { hourly_levels, liters, round_tab, scores, tap_and_race }
 
 with test_tabs
 
@@ -42,14 +42,6 @@ test "curves make another tower of a wall that isn't upright" {
   expect tab.stored_keys(:local).has("race/made/wall=4,1,4,1,4,1,4&curved=1")
   tab.visit("/?wall=4,1,4,1,4,1,4")
   expect tab.count(css(".sketched, .traced")) == 0
-}
-
-test "Start over forgets a made tower's sketch and race" {
-  tab = open_tab(barrel)
-  tap_and_race(tab, [(8.0, 6.0)])
-  start_over(tab)
-  if each(false, true) { tab.reload() }
-  expect tab.address() == barrel and tab.count(css(".sketched, .traced")) == 0
 }
 
 test "a made tower's advice is true of its design" {

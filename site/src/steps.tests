@@ -139,3 +139,7 @@ pub const upright = "3.0 3.0 3.0 3.0 3.0 3.0 3.0"
 pub fn draft_figures(tab: BrowserTab) -> Text { tab.texts(css(".holds, .rate")).join(". ") }
 
 pub fn switch_unit(tab: BrowserTab) { tab.click("Gallons") }
+
+pub fn says_unsaved(tab: BrowserTab) -> Bool {
+  tab.count(css("[role=alert]"), showing: "Couldn't save") == 1
+}

@@ -1,6 +1,5 @@
 // Which place is showing. The address says the same, so that a link shares the tower.
 import router
-import widgets/dialog
 import ../rules/attempt { Attempt }
 import ../rules/curve
 import ../rules/design
@@ -87,12 +86,17 @@ fn open(take to: Place) {
   // Another window may have opened some other tower of the round that's being left.
   keep_last_tower()
   @here = to
-  @attempt = saved_attempt(@here)
-  race.reset_clock()
+  load_attempt()
   if @here == :workshop { workshop.catch_up() }
 
   // A chart that's taken away never hears that the pointer has left it.
   if @puzzle is none { tip.put_away() }
+}
+
+// Shows what's saved for this place, and drops any stroke or race that's under way.
+pub fn load_attempt() {
+  @attempt = saved_attempt(@here)
+  race.reset_clock()
 }
 
 // Opens a place in such a way that Back returns from it.
@@ -128,27 +132,4 @@ pub fn new_tower() {
   if @puzzle is some(:dealt(round, number)) {
     step_to(:playing(:dealt(round, pick_tower(round, number))))
   }
-}
-
-pub action start_over() {
-  skip if running
-
-  detail = "This forgets every sketch, race and star in this browser, and the workshop's draft. It can't be undone."
-  if await dialog.confirm(
-    "Start over?",
-    detail: detail,
-    accept: "Forget it all",
-    is_destructive: true,
-  ) {
-    saves.forget_all_work()
-  }
-}
-
-// This sets the clock as the page loads. After a Start over, it has every window drop what it's
-// showing, even a stroke or a race that's under way.
-task follow_restarts {
-  restart on saves.restart_count
-
-  @attempt = saved_attempt(@here)
-  race.reset_clock()
 }

@@ -1,7 +1,7 @@
 import test_tabs { css, open_tab, wait }
 import ../steps {
-  aim, draw, hourly_levels, liters, open_barrel, round_tab, scores, stars, start_over, tap_and_race,
-  tap_the_true_curve, true_taps,
+  aim, draw, hourly_levels, liters, open_barrel, round_tab, scores, stars, tap_and_race,
+  tap_the_true_curve,
 }
 
 with test_tabs
@@ -62,35 +62,6 @@ test "a round reopens on its last tower, unless the address names another" {
   tab.visit("/?round=1&tower=8")
   tab.visit("/?round=1")
   expect tab.address() == "/?round=1&tower=8"
-}
-
-test "Start over asks first, and then forgets every sketch, race and star" {
-  tab = open_tab("/?round=4&tower=12")
-  draw(tab, [(8.0, 6.0)])
-  tab.visit("/?round=5&tower=1")
-  tap_and_race(tab, true_taps)
-  tab.click("Start over")
-  tab.click("Cancel")
-  expect scores(tab) == ["100"] and stars(tab, 5) == 3 and tab.count(css(".dot")) == 2
-
-  start_over(tab)
-  if each(false, true) { tab.reload() }
-  expect tab.address() == "/?round=5&tower=1" and tab.texts(css(".clock")) == ["6:00"]
-  expect tab.count(css(".sketched, .traced, .earned")) == 0 and tab.is_disabled("Undo")
-  tab.click(round_tab("Oddball"))
-  expect tab.address() == "/?round=4&tower=12" and tab.count(css(".sketched")) == 0
-}
-
-test "a race that's under way in any window brings nothing back after Start over" {
-  (racing, other) = (open_barrel(), open_barrel())
-  tap_the_true_curve(racing)
-  racing.click("Race!")
-  start_over(each(racing, other))
-  wait(12s)
-  expect racing.count(css(".sketched, .traced, .earned")) == 0
-  expect racing.texts(css(".clock")) == ["6:00"]
-  racing.reload()
-  expect racing.count(css(".sketched, .traced, .earned")) == 0
 }
 
 test "Back and Forward go through each new tower, and leaving a race that way acts as Skip" {

@@ -75,6 +75,10 @@ pub fn reset_clock() {
   @time = if @entry is none { 0 } else { morning.length }
 }
 
+// The page may open on a tower that has been raced. The clock's first value can't ask, since this
+// file starts before game.stet does.
+task set_clock_on_load { reset_clock() }
+
 pub fn wind_to(minute: Int) {
   if @phase == :reviewing { @time = (minute * 60).clamp(0, morning.length) }
 }

@@ -1,8 +1,6 @@
 // Reads and saves each thing that this browser keeps: sketches, races, each round's last tower, the
 // draft and the unit. keys.stet says where they go, and store.stet gets them there.
-import browser
 import json
-import storage
 import ../rules/curve { Curve }
 import ../rules/design { Design }
 import ../rules/link
@@ -13,6 +11,7 @@ import ../rules/sketch { Sketch }
 import ../rules/units { Unit }
 import ./keys
 import ./saved_stars
+import ./start_over
 import ./store
 
 pub live has_failed = store.has_unsaved or saved_stars.has_unsaved
@@ -75,79 +74,10 @@ fn keep_race(puzzle: Puzzle, raced: Curve, real: Curve) {
   save(keys.race(keeper_of(puzzle)), json.encode(raced))
 }
 
-// Whatever failed earlier is tried again too.
+// Whatever failed earlier is tried again too, unless it's work from before a Start over.
 fn save(key: Str, text: Str) {
   store.hold(key, text)
-  if is_behind() { start_afresh() }
+  start_over.catch_up()
   store.write_held()
   saved_stars.write_unsaved()
-}
-
-// One window's changes to the storage reach the others well within this time.
-const crossing_time = 1s
-
-live restarts =
-  storage.slot(keys.start_over_count, 0, on.outside_change: if is_behind() { start_afresh() })
-
-// This goes up whenever this window learns of a Start over, and then it drops what it's showing.
-pub var restart_count = 0
-
-// The other windows learn of one from a count in the storage, or if there's no room for that, from
-// a message. A page that misses a message while it's behind Back is loaded afresh.
-var known_restarts = stored_restarts()
-var channel: BroadcastChannel? = BroadcastChannel("restarts") catch _ { none }
-
-// Removing a key works even when the browser's storage is full.
-pub fn forget_all_work() {
-  for key in work_keys() { _ = Storage.set(:local, key, none) }
-  is_counted = Storage.set(:local, keys.start_over_count, "{stored_restarts() +% 1}")
-  if not is_counted and @channel is some(it) { it.post_message(none) }
-  wait_for_erasing.stop()
-  start_afresh()
-}
-
-fn work_keys() -> List<Text> { Storage.keys(:local).filter(key => keys.is_work(key)) }
-
-fn stored_restarts() -> Int { Storage.get(:local, keys.start_over_count)?.to_int() else 0 }
-
-// Whether the work that this window holds is from before a Start over.
-fn is_behind() -> Bool { stored_restarts() != @known_restarts }
-
-fn start_afresh() {
-  @restart_count += 1
-
-  // The window that started over can't have erased a save that was still on its way.
-  for key in store.take_recent_writes(crossing_time) {
-    if keys.is_work(key) { _ = Storage.set(:local, key, none) }
-  }
-
-  // The unit outlasts a Start over, which may well have made room for it.
-  store.drop_held_except(keys.unit)
-  store.write_held()
-  saved_stars.drop_unsaved()
-}
-
-// A window stays behind until the end of the event in which it finds out, which may save again.
-task catch_up {
-  restart on @restart_count
-
-  @known_restarts = stored_restarts()
-}
-
-task follow_messages {
-  // A browser that blocks the storage may refuse the channel too.
-  opened = @channel else return
-  loop {
-    _ = await opened.next_message()
-    start_afresh()
-    if not work_keys().is_empty() { wait_for_erasing() }
-  }
-}
-
-// A message can overtake the erasing that it tells of, and then old work has just been read again.
-action wait_for_erasing() {
-  skip if running
-
-  while not work_keys().is_empty() { await Window.wait_for(["storage"]) }
-  start_afresh()
 }

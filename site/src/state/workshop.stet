@@ -34,8 +34,5 @@ pub fn catch_up() {
   if saved != @work.plan { @work = Draft(saved) }
 }
 
-task follow_restarts {
-  restart on saves.restart_count
-
-  @work = Draft(saves.draft())
-}
+// Shows the saved draft, and drops Undo's history and any drag that's under way.
+pub fn load_draft() { @work = Draft(saves.draft()) }

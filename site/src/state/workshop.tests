@@ -1,7 +1,6 @@
 import test_tabs { css, open_blank_tab }
 import ../steps {
-  aim_at_wall, draft_figures, drag_wall, open_workshop, round_tab, start_over, take_handle, upright,
-  wall,
+  aim_at_wall, draft_figures, drag_wall, open_workshop, round_tab, take_handle, upright, wall,
 }
 
 with test_tabs
@@ -28,19 +27,6 @@ test "of two windows, the last change wins, and just looking changes nothing" {
   first.click(round_tab("Oddball"))
   first.click(round_tab("Workshop"))
   expect wall(first) == waisted and first.is_disabled("Undo") and wall(open_workshop()) == waisted
-}
-
-test "Start over brings back the barrel in every window, even under a drag" {
-  (tab, other) = (open_workshop(), open_workshop())
-  drag_wall(tab, 0, 2.0)
-  take_handle(tab, 6)
-  aim_at_wall(tab, 6, 2.0)
-  start_over(other)
-  aim_at_wall(tab, 6, 1.0)
-  tab.pointer_up()
-  expect wall(tab) == upright and tab.is_disabled("Undo")
-  tab.reload()
-  expect wall(tab) == upright
 }
 
 test "a saved draft that breaks a limit gives way to the barrel" {

@@ -7,6 +7,7 @@ import ../rules/link { query_of }
 import ../rules/rounds { Round }
 import ../state/game
 import ../state/race
+import ../state/start_over
 import ../state/workshop
 import ./figures { Figures }
 import ./help { Help }
@@ -83,7 +84,7 @@ pub view Brief() {
           <Icon name={icons.link}/>"Copy link"
         </button>
       }
-      <button class="ghost small" on.click={game.start_over()}>
+      <button class="ghost small" on.click={start_over.ask()}>
         <Icon name={icons.trash_2}/>"Start over"
       </button>
       <button class="ghost small" on.click={@shows_help = true}>
