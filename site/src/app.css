@@ -16,6 +16,7 @@ header {
 
 h1 { margin: 0; font-size: 1.5rem }
 .round { display: grid; grid-template-columns: minmax(0, 1fr); gap: 8px; padding-top: 8px }
+.brief { display: flex; align-items: center; justify-content: space-between; gap: 4px 16px }
 .below { display: flex; flex-wrap: wrap; align-items: center; gap: 8px 20px; min-height: 60px }
 
 /* The switch of units stands beside the heading. */
@@ -27,6 +28,7 @@ h1 { margin: 0; font-size: 1.5rem }
   /* stage.css gives the towers whatever height is left once this has its room. */
   main { max-width: 520px; padding: 8px 8px 0; --room-below: 192px }
   .round { gap: 6px }
+  .brief { flex-direction: column; align-items: start }
 
   /* The buttons come first, so that no words can move them. The room for the score is kept free. */
   .below {

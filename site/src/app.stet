@@ -16,10 +16,13 @@ import ./views/bench { Bench }
 import ./views/brief { Brief }
 import ./views/coach { Coach }
 import ./views/controls { Controls }
+import ./views/figures { Figures }
+import ./views/help { Help }
 import ./views/round_tabs { RoundTabs }
 import ./views/save_notice { SaveNotice }
 import ./views/score_card { ScoreCard }
 import ./views/stage { Stage }
+import ./views/toolbar { Toolbar }
 
 // A race is saved, and earns stars, only on a tower that has none. No handler can go round that.
 claim before saves.keep_race(puzzle, _, _) { saves.first_race(puzzle) returned none }
@@ -62,7 +65,9 @@ view Page() {
       <RoundTabs/>
     </header>
     <tabs.Panel id="rounds" class="round">
-      <Brief/>
+      <div class="brief"><Brief/><Toolbar/></div>
+      <Figures/>
+      <Help/>
       match game.here {
         :playing(_) => <Game/>
         :workshop => <Bench/>

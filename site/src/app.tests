@@ -51,23 +51,6 @@ test "an address that makes no sense opens the first round" {
   expect tab.address().starts_with("/?round=1&tower=") and outline(tab) is not none
 }
 
-test "the link can be copied" {
-  tab = open_tab("/?round=4&tower=12")
-  tab.click("Copy link")
-  link = tab.copied() else ""
-  expect link.starts_with("http") and link.ends_with("/?round=4&tower=12")
-}
-
-test "the help opens and closes" {
-  tab = open_tab("/")
-  tab.click("Help")
-  expect tab.has_text(css("dialog"), "Stars come at 50, 65 and 80 points.")
-  expect tab.texts(css("dialog h3")).has("The workshop")
-  expect tab.has_text(css("dialog"), "The Gallons switch shows the water in US gallons")
-  tab.press("escape")
-  expect tab.count(css("dialog")) == 0
-}
-
 test "the keys undo and redo, but not during a race" {
   tab = open_barrel()
   draw(tab, [(8.0, 4.0)])

@@ -6,6 +6,7 @@ import ../rules/morning { Second, clock_text }
 import ../state/game
 import ../state/pad
 import ../state/preferences
+import ../state/race
 import ./words { meters_text }
 
 const interval = 20 * 60
@@ -28,7 +29,22 @@ fn column(field: Str, label: Str) -> data_table.Column {
   data_table.column(field, label, sortable: false, numeric: true)
 }
 
-pub view Figures(on.close) {
+var is_open = false
+
+pub fn open() { @is_open = true }
+
+// Back can change the tower under the dialog, which mustn't give away that one's answer.
+task close_unless_reviewing {
+  run while race.phase != :reviewing
+
+  @is_open = false
+}
+
+pub view Figures() {
+  if @is_open { <FiguresDialog on.close={@is_open = false}/> }
+}
+
+view FiguresDialog(on.close) {
   live readings = List.filled_by(morning.length / interval + 1, i => reading_at(i * interval))
   live columns = [
     column("time", "Time"),

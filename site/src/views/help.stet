@@ -4,7 +4,15 @@ import widgets/shortcuts
 import ../rules/score
 import ../state/commands
 
-pub view Help(on.close) {
+var is_open = false
+
+pub fn open() { @is_open = true }
+
+pub view Help() {
+  if @is_open { <HelpDialog on.close={@is_open = false}/> }
+}
+
+view HelpDialog(on.close) {
   <dialog.Dialog class="help" aria-labelledby="help-title" on.close={on.close()}>
     <h2 id="help-title" tabindex="-1" autofocus>"How it works"</h2>
     <p>
