@@ -7,13 +7,13 @@ import ../rules/tower { Tower }
 import ../state/game
 import ../state/preferences
 import ../state/workshop
-import ./controls { UndoButtons }
 import ./fittings { Fittings }
 import ./graph_paper { DemandStrip, GraphPaper }
 import ./lathe { Lathe }
 import ./save_notice { SaveNotice }
 import ./scale { chart_width, picture_height, plot_left, plot_right }
 import ./trace { Trace }
+import ./undo_buttons { UndoButtons }
 import ./words { rate_text, volume_text }
 
 pub view Bench() {

@@ -3,6 +3,7 @@ import icons { Icon }
 import ../state/game
 import ../state/pad
 import ../state/race
+import ./undo_buttons { UndoButtons }
 
 pub view Controls() {
   live can_change = pad.is_open and not pad.drawing.is_blank()
@@ -27,15 +28,6 @@ pub view Controls() {
       if race.phase == :reviewing { <OnwardButton/> }
     </div>
   </div>
-}
-
-pub view UndoButtons(can_undo: Bool, can_redo: Bool, on.undo, on.redo) {
-  <button class="icon" aria-label="Undo" disabled={not can_undo} on.click={on.undo()}>
-    <Icon name={icons.undo_2}/>
-  </button>
-  <button class="icon" aria-label="Redo" disabled={not can_redo} on.click={on.redo()}>
-    <Icon name={icons.redo_2}/>
-  </button>
 }
 
 view OnwardButton() {

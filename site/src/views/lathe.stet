@@ -73,6 +73,8 @@ pub view Lathe(real: Tower) {
   </div>
 }
 
+// The empty `on.pointermove` makes a handle keep the pointer once it's pressed. Its moves then
+// reach the picture's own handler even from outside the picture.
 view Handle(knot: Knot) {
   live level = knot * knot_spacing
   live radius = meters(workshop.plan.wall[knot])

@@ -4,7 +4,7 @@ import widgets/tabs
 import ../rules/rounds { Round }
 import ../state/game
 import ../state/race
-import ./score_card { StarRow }
+import ./star_row { StarRow }
 
 // A made tower and a bad link are `elsewhere`, which isn't in the row.
 type Tab = round(Round) | workshop | elsewhere

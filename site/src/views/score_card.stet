@@ -1,8 +1,9 @@
 // The result of the race, and of any redrawing after it.
 import ../rules/curve { Curve }
-import ../rules/score { Stars }
+import ../rules/score
 import ../state/game
 import ../state/pad
+import ./star_row { StarRow }
 
 pub view ScoreCard(entry: Curve) {
   live result = score.compare(entry, game.answer)
@@ -23,16 +24,4 @@ pub view ScoreCard(entry: Curve) {
       }
     </div>
   </div>
-}
-
-pub view StarRow(count: Stars) {
-  <span class="stars" role="img" aria-label={count.with_noun("star", "stars")}>
-    for star in 1..=3 {
-      if star <= count {
-        <span class="earned">"★"</span>
-      } else {
-        <span><span class="pale">"★"</span><span class="hollow">"☆"</span></span>
-      }
-    }
-  </span>
 }
