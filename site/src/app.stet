@@ -7,8 +7,8 @@ import ./state/commands
 import ./state/game
 import ./state/pad
 import ./state/race
-import ./state/saves
 import ./state/saved_stars
+import ./state/saves
 import ./state/start_over
 import ./state/store
 import ./views/bad_link { BadLink }

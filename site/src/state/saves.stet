@@ -77,7 +77,7 @@ fn keep_race(puzzle: Puzzle, raced: Curve, real: Curve) {
 // Whatever failed earlier is tried again too, unless it's work from before a Start over.
 fn save(key: Str, text: Str) {
   store.hold(key, text)
-  start_over.catch_up()
+  start_over.check_count()
   store.write_held()
   saved_stars.write_unsaved()
 }

@@ -24,7 +24,7 @@ var known_count = stored_count()
 var fresh_starts = 0
 
 // This slot is never read or written. It's here to hear other windows change the count.
-live count_listener = storage.slot(keys.start_over_count, 0, on.outside_change: catch_up())
+live count_listener = storage.slot(keys.start_over_count, 0, on.outside_change: check_count())
 
 // A browser that blocks the storage may refuse the channel too. A page that misses a message while
 // it's behind Back is loaded afresh.
@@ -61,7 +61,7 @@ fn forget_all_work() {
 }
 
 // Finds out from the count.
-pub fn catch_up() {
+pub fn check_count() {
   if stored_count() != @known_count { start_afresh() }
 }
 
