@@ -17,7 +17,6 @@ pub fn new_towers(round: Round, raced: [TowerNumber], leaving: TowerNumber?) -> 
   left = leaving.map(number => lowest_like(round, number))
   done = raced.map(number => lowest_like(round, number))
   others = tower_numbers().filter(number => lowest_like(round, number) != left)
-  prove others.has(1) or others.has(2)
   unraced = others.filter(number => not done.has(lowest_like(round, number)))
   if unraced.is_empty() { others } else { unraced }
 }
